@@ -1,0 +1,29 @@
+const small = Screen { diameter: 5 }
+
+test "overlapping elements light a pixel once" {
+  bar = Element { x: 1, y: 2, shape: :icon(["###"]) }
+  hand = Element { x: 2, y: 2, shape: :hand(:minute, 2) }
+  face = Face.new(small, [bar, hand, bar])
+
+  // The hand covers one pixel of the bar when it points up, and two when it points right.
+  expect face.frames[0].size == 5 and face.frames[15].size == 4
+}
+
+test "a face with no elements is dark" {
+  expect Face.new(small, []).frames.all(frame => frame.is_empty())
+}
+
+test "an element can't reach off the screen, even for a minute" {
+  dot = Element { x: 2, y: 2, shape: :icon(["#"]) }
+  corner = Element { x: 0, y: 0, shape: :icon(["#"]), during: clock.Window { start: 1439, end: 0 } }
+  expect Face.new(small, [dot, corner]) fails OffScreen {
+    element: 1,
+    time: 1439,
+    pixel: Point { x: 0, y: 0 },
+  }
+}
+
+test "an icon's dark pixels may lie off the screen" {
+  expect Face.new(small, [Element { x: 0, y: 0, shape: :icon([".#.....", "#"]) }]).frames[0].size
+    == 2
+}
