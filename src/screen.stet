@@ -26,9 +26,21 @@ pub fn Screen.has(self, pixel: Point) -> Bool {
 
 // Returns the screen's pixels in reading order.
 pub fn Screen.pixels(self) -> List<Point> {
+  claim every pixel: Point {
+    if @has(pixel) { result.has(pixel) }
+  }
+
   var pixels = List<Point>()
   for y in 0..@diameter {
+    invariant every pixel: Point {
+      if @has(pixel) and pixel.y < y { pixels.has(pixel) }
+    }
+
     for x in 0..@diameter {
+      invariant every pixel: Point {
+        if @has(pixel) and (pixel.y < y or pixel.y == y and pixel.x < x) { pixels.has(pixel) }
+      }
+
       if @has(Point { x, y }) { pixels.push(Point { x, y }) }
     }
   }

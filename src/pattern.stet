@@ -1,0 +1,46 @@
+// Patterns for nudging the face around, and the rule that rejects one.
+import ./clock { TimeOfDay }
+import ./face { Face }
+import ./screen { Point }
+
+pub type MinutesPerShift = Int where it >= 1
+pub type Shifts = List<Point> where it.size > 0
+
+// The face moves to each shift in turn, and then starts over. Midnight doesn't restart it.
+pub data Pattern { name: Text, minutes_per_shift: MinutesPerShift, shifts: Shifts }
+
+// `minute` counts from the start of the run.
+pub fn Pattern.shift_at(self, minute: Size) -> Point {
+  claim @shifts.has(result)
+
+  @shifts[minute / @minutes_per_shift % @shifts.size]
+}
+
+// `pixel` is lit at `time`, and `shift` pushes it off the screen.
+pub data Rejection { shift: Point, pixel: Point, time: TimeOfDay }
+
+pub spec fn Pattern.fits(self, face: Face) -> Bool {
+  every frame in face.frames {
+    every pixel in frame {
+      every shift in @shifts { face.screen.has(pixel.plus(shift)) }
+    }
+  }
+}
+
+// A real watch's pattern isn't in step with its clock, so any shift may meet any time of day.
+pub fn Pattern.rejection(self, face: Face) -> Rejection? {
+  claim (result is none) == @fits(face)
+  claim if result is some(reason) {
+    @shifts.has(reason.shift)
+      and face.frames[reason.time].has(reason.pixel)
+      and not face.screen.has(reason.pixel.plus(reason.shift))
+  }
+
+  for pixel in face.screen.pixels() {
+    shift = @shifts.first_where(shift => not face.screen.has(pixel.plus(shift))) else continue
+    time = face.frames.find_where(frame => frame.has(pixel)) else continue
+    return Rejection { shift, pixel, time }
+  }
+
+  none
+}
