@@ -1,0 +1,102 @@
+// Counts the minutes that each pixel has been lit, while a face runs under one pattern.
+import ./clock { minutes_per_day }
+import ./face { Face }
+import ./pattern { Pattern }
+import ./screen { Point, Screen, max_diameter }
+
+// The counts cover the run's first `elapsed` minutes.
+pub type Wear {
+  pub readonly face: Frozen<Face>,
+  pub readonly pattern: Pattern,
+  pub readonly elapsed: Size,
+  counts: List<Int>,
+}
+  // A rejected pattern never runs.
+  claim @pattern.fits(@face.value)
+  claim @counts.size == max_diameter * max_diameter
+
+  // The counts depend on how far the run has got, and not on how it got there.
+  claim every pixel: Point {
+    if is_in_grid(pixel) {
+      @counts[cell(pixel)] == minutes_lit(@face.value, @pattern, pixel, @elapsed)
+    }
+  }
+
+// How many of the run's first `elapsed` minutes have this pixel of the screen lit.
+pub spec fn minutes_lit(face: Face, pattern: Pattern, pixel: Point, elapsed: Int) -> Int {
+  // However much overlaps, no pixel wears faster than time passes.
+  claim 0 <= result <= max(elapsed, 0)
+
+  if elapsed <= 0 { return 0 }
+  minute = elapsed - 1
+  frame = face.frames[minute % minutes_per_day]
+  shift = pattern.shifts[minute / pattern.minutes_per_shift % pattern.shifts.size]
+  minutes_lit(face, pattern, pixel, minute) + Int(lands_on(frame, shift, pixel))
+}
+
+pub spec fn lands_on(frame: Set<Point>, shift: Point, pixel: Point) -> Bool {
+  any lit in frame { lit.x + shift.x == pixel.x and lit.y + shift.y == pixel.y }
+}
+
+// Fails with the reason if the pattern is rejected.
+pub fn Wear.new(face: Frozen<Face>, pattern: Pattern) -> Wear {
+  claim succeeds == pattern.fits(face.value)
+  claim if succeeds { result.elapsed == 0 }
+
+  if pattern.rejection(face.value) is some(reason) { fail reason }
+  Wear { face, pattern, elapsed: 0, counts: List.filled(max_diameter * max_diameter, 0) }
+}
+
+// Runs forward or back to this minute. It counts every minute on the way, however far it goes.
+pub fn Wear.seek(edit self, minute: Size) {
+  claim @elapsed == minute
+  claim identical(@face, old @face) and @pattern == old @pattern
+
+  while @elapsed < minute { @step_forward() }
+  while @elapsed > minute { @step_back() }
+}
+
+fn Wear.step_forward(edit self) {
+  tally(edit @counts, @face.frames[@elapsed % minutes_per_day], @pattern.shift_at(@elapsed), 1)
+  @elapsed += 1
+}
+
+fn Wear.step_back(edit self) {
+  require @elapsed > 0
+
+  @elapsed -= 1
+  tally(edit @counts, @face.frames[@elapsed % minutes_per_day], @pattern.shift_at(@elapsed), -1)
+}
+
+fn tally(edit counts: List<Int>, frame: Set<Point>, shift: Point, change: Int) {
+  proved require counts.size == max_diameter * max_diameter
+  proved require every lit in frame { is_in_grid(lit.plus(shift)) }
+  claim counts.size == (old counts).size
+  claim every pixel: Point {
+    if is_in_grid(pixel) {
+      counts[cell(pixel)]
+        == (old counts)[cell(pixel)] + if lands_on(frame, shift, pixel) { change } else { 0 }
+    }
+  }
+
+  for lit in frame { counts[cell(lit.plus(shift))] += change }
+}
+
+pub fn Wear.minutes_at(self, pixel: Point) -> Int {
+  require is_in_grid(pixel)
+  claim result == minutes_lit(@face.value, @pattern, pixel, @elapsed)
+
+  @counts[cell(pixel)]
+}
+
+pub data HotPixel { pixel: Point, minutes: Int }
+
+// Returns the pixels that have been lit at all, hottest first. Ties are in reading order.
+pub fn Wear.hottest(self) -> List<HotPixel> {
+  all = @face.screen.pixels().map(pixel => HotPixel { pixel, minutes: @minutes_at(pixel) })
+  all.filter(hot => hot.minutes > 0).sorted_by(hot => -hot.minutes)
+}
+
+fn is_in_grid(pixel: Point) -> Bool { 0 <= pixel.x < max_diameter and 0 <= pixel.y < max_diameter }
+
+fn cell(pixel: Point) -> Int { pixel.y * max_diameter + pixel.x }
