@@ -1,0 +1,207 @@
+// Reads a design file. README.md describes the format.
+import ./clock { TimeOfDay, Window }
+import ./element { Coordinate, Element, Field, Hand, Length, Shape }
+import ./face { Face }
+import ./pattern { MinutesPerShift, Pattern, Shifts }
+import ./screen { Diameter, Point, Screen, max_diameter }
+
+// Every design is tried with these. The first never moves, and the others are measured against it.
+const built_in_patterns = [
+  "pattern still every 1: 0,0",
+  "pattern sway every 1: 0,0 1,0 0,0 -1,0",
+  "pattern orbit every 1: 0,0 1,0 1,1 0,1 -1,1 -1,0 -1,-1 0,-1 1,-1",
+  "pattern wander every 1: 0,0 1,-1 1,-2 0,-2 -1,-2 0,-1 -1,-1 -2,-1 -2,0 -2,1 -1,0 -1,1 -1,2 0,2 0,1 1,2 2,1 1,1 2,0 2,-1 1,0",
+]
+
+pub data Design { face: Frozen<Face>, patterns: List<Pattern> }
+
+// `line_number` is none for something that the whole file lacks.
+pub data Mistake { line_number: Int?, message: Text }
+
+Mistake is Shown {
+  fn text(self) -> Text {
+    if @line_number is some(number) { "line {number}: {@message}" } else { @message }
+  }
+}
+
+type BadLine { message: Text }
+type Placed { line_number: Int, element: Element }
+
+// What the lines so far have said.
+type Draft {
+  screen: Screen? = none,
+  placed: List<Placed> = [],
+  patterns: List<Pattern> = [],
+  is_in_icon: Bool = false,
+}
+
+pub fn parse(text: Str) -> Design {
+  var draft = Draft {}
+  for line in built_in_patterns {
+    draft.read(line, 0) catch e { panic("a built-in pattern is wrong: {e.message}") }
+  }
+
+  for index, line in text.trim_prefix("\u{feff}").lines() {
+    (content, _comment) = line.cut_text("//")
+    draft.read(content.trim(), index + 1) catch e {
+      fail Mistake { line_number: index + 1, message: e.message }
+    }
+  }
+
+  draft.finish()
+}
+
+fn Draft.read(edit self, line: Str, line_number: Int) {
+  if line.starts_with("#") or line.starts_with(".") { return @add_icon_row(line) }
+
+  words = line.words().list()
+  keyword = words.first() else return
+  @is_in_icon = keyword == "icon"
+  match keyword {
+    "screen" => {
+      if @screen is not none { fail BadLine { message: "the screen is given twice" } }
+      @screen = parse_screen(words)
+    }
+    "digits" | "hand" | "icon" =>
+      @placed.push(Placed { line_number, element: parse_element(words) })
+    "pattern" => {
+      added = parse_pattern(line)
+      if @patterns.any(other => other.name == added.name) {
+        fail BadLine { message: "there's already a pattern called {added.name}" }
+      }
+
+      @patterns.push(added)
+    }
+    else => fail expected("screen, digits, hand, icon or pattern")
+  }
+}
+
+fn Draft.add_icon_row(edit self, row: Str) {
+  if not @is_in_icon {
+    fail BadLine {
+      message: "a row of pixels has to follow an icon line, and a comment starts with //",
+    }
+  }
+
+  if not row.bytes.all(byte => byte is '#' | '.') { fail expected("only # and . in an icon's row") }
+  :icon(rows) =
+    edit @placed[@placed.size - 1].element.shape else panic("the last element is an icon")
+  rows.push(row)
+}
+
+fn Draft.finish(self) -> Design {
+  round = @screen
+    else fail Mistake { line_number: none, message: "the design needs a line such as `screen 29`" }
+  if @placed.first_where(each => each.element.shape is :icon([])) is some(empty) {
+    fail Mistake {
+      line_number: empty.line_number,
+      message: "the icon has no rows of # and . below it",
+    }
+  }
+
+  drawn = Face.new(round, @placed.map(each => each.element)) catch e {
+    fail Mistake {
+      line_number: @placed[e.element].line_number,
+      message: "pixel {e.pixel} is outside the round screen at {clock.format(e.time)}",
+    }
+  }
+
+  Design { face: Frozen.of(drawn), patterns: @patterns }
+}
+
+fn expected(what: Str) -> BadLine { BadLine { message: "expected {what}" } }
+
+fn parse_number(word: Str, low: Int, high: Int, what: Str) -> Int {
+  claim if succeeds { low <= result <= high }
+
+  if word.to_int() is some(number) and low <= number <= high { return number }
+  fail expected("{what} from {low} to {high}")
+}
+
+fn parse_screen(words: [Str]) -> Screen {
+  [_, diameter] = words else fail expected("`screen DIAMETER`")
+  Screen { diameter: parse_number(diameter, 1, max_diameter, "a diameter") }
+}
+
+fn parse_element(words: [Str]) -> Element {
+  if words.size > 2 and words.last_items(2) is ["during", window] {
+    return Element { ..parse_shape(words[..words.size - 2]), during: parse_window(window) }
+  }
+
+  parse_shape(words)
+}
+
+fn parse_shape(words: [Str]) -> Element {
+  match words {
+    ["digits", format, "at", place] => place_at(place, :digits(parse_fields(format), 1))
+    ["digits", format, "at", place, "scale", scale] => place_at(
+      place,
+      :digits(parse_fields(format), parse_number(scale, 1, max_diameter, "a scale")),
+    )
+    ["digits", ..] => fail expected("`digits HH:MM at X,Y [scale N] [during HH:MM-HH:MM]`")
+    ["hand", name, "at", place, "length", length] => {
+      hand = Hand.from_name(name) else fail expected("an hour or a minute hand")
+      place_at(place, :hand(hand, parse_number(length, 1, max_diameter, "a length")))
+    }
+    ["hand", ..] => fail expected("`hand hour|minute at X,Y length N [during HH:MM-HH:MM]`")
+    ["icon", "at", place] => place_at(place, :icon([]))
+    else => fail expected("`icon at X,Y [during HH:MM-HH:MM]`")
+  }
+}
+
+fn place_at(word: Str, take shape: Shape) -> Element {
+  place = parse_point(word, 0)
+  Element { x: place.x, y: place.y, shape }
+}
+
+fn parse_point(word: Str, low: Int) -> Point {
+  (x, some(y)) = word.cut(',') else fail expected("X,Y with no space, such as 2,1")
+  Point {
+    x: parse_number(x, low, max_diameter - 1, "X"),
+    y: parse_number(y, low, max_diameter - 1, "Y"),
+  }
+}
+
+fn parse_fields(format: Str) -> List<Field> {
+  var fields = List<Field>(), rest = format.bytes
+  while not rest.is_empty() {
+    (field, size): (Field, Size) = match rest {
+      ['H', 'H', ..] => (:hour_24, 2)
+      ['h', 'h', ..] => (:hour_12, 2)
+      ['M', 'M', ..] => (:minute, 2)
+      [':', ..] => (:colon, 1)
+      [digit, ..] if digit.is_digit() => (:fixed(Int(digit - '0')), 1)
+      else => fail expected("digits made of HH, hh, MM, colons and 0 to 9")
+    }
+
+    fields.push(field)
+    rest = rest[size..]
+  }
+
+  fields
+}
+
+fn parse_window(word: Str) -> Window {
+  (start, some(end)) = word.cut('-') else fail expected("two times, such as 22:00-07:00")
+  window = Window { start: parse_time(start), end: parse_time(end) }
+  if window.start == window.end { fail expected("two different times after `during`") }
+  window
+}
+
+fn parse_time(word: Str) -> TimeOfDay {
+  (hour, some(minute)) = word.cut(':') else fail expected("a time such as 07:30")
+  parse_number(hour, 0, 23, "an hour") * 60 + parse_number(minute, 0, 59, "a minute")
+}
+
+fn parse_pattern(line: Str) -> Pattern {
+  form = "`pattern NAME every MINUTES: X,Y X,Y ...`"
+  (heading, some(steps)) = line.cut(':') else fail expected(form)
+  [_, name, "every", minutes] = heading.words().list() else fail expected(form)
+  minutes_per_shift = MinutesPerShift.of(minutes.to_int() else fail expected(form))
+    else fail expected("at least 1 minute for each shift")
+
+  var shifts = List<Point>()
+  for step in steps.words() { shifts.push(parse_point(step, 1 - max_diameter)) }
+  if shifts.is_empty() { fail expected("at least one shift after the colon") }
+  Pattern { name, minutes_per_shift, shifts }
+}

@@ -1,0 +1,97 @@
+const sample = """
+  // Every part of the format.
+  screen 29
+  digits HH:MM at 6,12
+  digits hh7 at 9,4 during 22:00-07:00
+  digits : at 3,9 scale 2
+  hand hour at 14,14 length 6   // The short one.
+  hand minute at 14,14 length 11
+  icon at 13,22 during 07:00-07:30
+    #.#
+
+    .#
+  pattern hop every 15: 0,0 -1,2
+  """
+
+fn mistake_in(text: Str) -> Text {
+  _ = parse(text) catch e { return "{e}" }
+  "no mistake"
+}
+
+test "a design with every kind of line" {
+  elements = [
+    Element { x: 6, y: 12, shape: :digits([:hour_24, :colon, :minute], 1) },
+    Element {
+      x: 9,
+      y: 4,
+      shape: :digits([:hour_12, :fixed(7)], 1),
+      during: Window { start: 1320, end: 420 },
+    },
+    Element { x: 3, y: 9, shape: :digits([:colon], 2) },
+    Element { x: 14, y: 14, shape: :hand(:hour, 6) },
+    Element { x: 14, y: 14, shape: :hand(:minute, 11) },
+    Element { x: 13, y: 22, shape: :icon(["#.#", ".#"]), during: Window { start: 420, end: 450 } },
+  ]
+
+  design = parse(sample)
+  expect design.face.frames == Face.new(Screen { diameter: 29 }, elements).frames
+  expect design.patterns.map(each => each.name) == ["still", "sway", "orbit", "wander", "hop"]
+  expect design.patterns[4] == Pattern {
+    name: "hop",
+    minutes_per_shift: 15,
+    shifts: [Point { x: 0, y: 0 }, Point { x: -1, y: 2 }],
+  }
+}
+
+test "a file from a Windows editor" {
+  expect parse("\u{feff}screen 3\r\nicon at 1,1\r\n\t#\r\n").face.frames[0].size == 1
+}
+
+test "the built-in patterns move a pixel at a time, and come back to where they began" {
+  patterns = parse("screen 1").patterns
+  expect patterns.map(each => Set.of(each.shifts).size) == [1, 3, 9, 21]
+  for each in patterns {
+    expect each.shift_at(0) == Point { x: 0, y: 0 }
+    for minute in 0..each.shifts.size {
+      (from, to) = (each.shift_at(minute), each.shift_at(minute + 1))
+      expect (to.x - from.x).abs() <= 1 and (to.y - from.y).abs() <= 1
+    }
+  }
+}
+
+expect mistake_in("") == "the design needs a line such as `screen 29`"
+
+expect mistake_in(each("screen 0", "screen 65", "screen big"))
+  == "line 1: expected a diameter from 1 to 64"
+
+test "a mistake is reported with its line" {
+  (line, message) = each(
+    ("screen 9", "the screen is given twice"),
+    ("clock", "expected screen, digits,"),
+    ("# note", "a row of pixels has to follow an icon line"),
+    ("icon at 4,4", "the icon has no rows"),
+    ("icon 4,4", "expected `icon at"),
+    ("icon at 4", "expected X,Y"),
+    ("icon at -1,4", "expected X from 0 to 63"),
+    ("icon at 4,99999999999999999999", "expected Y from 0 to 63"),
+    ("icon at 4,4 during 9:00", "expected two times"),
+    ("icon at 4,4 during 9:00-24:00", "expected an hour from 0 to 23"),
+    ("icon at 4,4 during 9:60-10:00", "expected a minute from 0 to 59"),
+    ("icon at 4,4 during 9:00-09:00", "expected two different times"),
+    ("digits H at 1,1", "expected digits made of"),
+    ("digits HH at 1,1 scale 0", "expected a scale from 1 to 64"),
+    ("digits HH", "expected `digits"),
+    ("hand second at 4,4 length 2", "expected an hour or a minute hand"),
+    ("hand hour at 4,4", "expected `hand"),
+    ("hand minute at 5,4 length 4", "pixel 7,0 is outside the round screen at 00:04"),
+    ("pattern hop: 0,0", "expected `pattern"),
+    ("pattern hop every 0: 0,0", "expected at least 1 minute"),
+    ("pattern hop every 1:", "expected at least one shift"),
+    ("pattern hop every 1: 64,0", "expected X from -63 to 63"),
+    ("pattern still every 1: 1,0", "there's already a pattern called still"),
+  )
+  expect mistake_in("screen 9\n\n{line}").starts_with("line 3: {message}")
+}
+
+expect mistake_in("screen 9\nicon at 4,4\n#o#") == "line 3: expected only # and . in an icon's row"
+expect mistake_in("icon at 4,4\n#\nscreen 9\n#").starts_with("line 4: a row of pixels")
