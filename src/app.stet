@@ -1,7 +1,64 @@
 // The preview's state, and what the user can do to it. This module knows nothing about the
 // terminal.
-import ./screen { Screen }
+import ./clock { TimeOfDay, minutes_per_day }
+import ./comparison { Comparison }
+import ./design { Design }
 
-pub type App { pub readonly screen: Screen }
+// A speed only says how many whole minutes each beat of the timer runs.
+pub table Speed | beat: Duration | minutes: Size | title: Str {
+  crawl         | 1s             | 1             | "1 min/s"
+  slow          | 100ms          | 1             | "10 min/s"
+  medium        | 50ms           | 3             | "1 hour/s"
+  fast          | 50ms           | 18            | "6 hours/s"
+  fastest       | 50ms           | 72            | "1 day/s"
+}
 
-pub fn App.new() -> App { App { screen: Screen { diameter: 29 } } }
+pub type Days = Int where 1 <= it <= 365
+
+pub type App {
+  pub readonly comparison: Comparison,
+  pub readonly days: Days,
+  pub readonly speed: Speed = :medium,
+  pub readonly is_paused: Bool = false,
+}
+  claim @comparison.elapsed <= @days * minutes_per_day
+
+pub fn App.new(design: Design, days: Days) -> App {
+  App { comparison: Comparison.new(design.face, design.patterns), days }
+}
+
+// The minutes that have been counted. The face shows the one after them.
+pub fn App.elapsed(self) -> Size { @comparison.elapsed }
+
+pub fn App.total_minutes(self) -> Size { @days * minutes_per_day }
+
+pub fn App.time_of_day(self) -> TimeOfDay { @elapsed() % minutes_per_day }
+
+// Days count from 0. The midnight that ends the run belongs to its last day.
+pub fn App.day(self) -> Size { min(@elapsed() / minutes_per_day, @days - 1) }
+
+pub fn App.is_finished(self) -> Bool { @elapsed() == @total_minutes() }
+
+pub fn App.is_playing(self) -> Bool { not @is_paused and not @is_finished() }
+
+pub fn App.beat(edit self) {
+  if @is_playing() {
+    @comparison.seek(min(@elapsed() + @speed.minutes, @total_minutes()))
+  }
+}
+
+// At the end of the run, this plays it again.
+pub fn App.toggle_pause(edit self) {
+  @is_paused = @is_playing()
+  if @is_finished() { @comparison.seek(0) }
+}
+
+pub fn App.speed_up(edit self) { @speed = Speed.all.get(Int(@speed) + 1) else @speed }
+
+pub fn App.slow_down(edit self) { @speed = Speed.all.get(Int(@speed) - 1) else @speed }
+
+// Pauses at this minute of the run. There's nothing before the start or after the end to go to.
+pub fn App.jump_to(edit self, minute: Int) {
+  if 0 <= minute <= @total_minutes() { @comparison.seek(minute) }
+  @is_paused = true
+}

@@ -1,19 +1,33 @@
-// wear
+// wear FILE [--days N]
 //
 // Previews a watch face and the wear that it leaves, until the user quits.
 import cli
 import io
 import screen_io { ScreenIo }
+import system
 import terminal
 import extra/term_ui as ui
-import ./app { App }
+import ./app { App, Days }
+import ./design { Design }
 import ./view
 
 // Previews how a watch face wears its screen.
-data Options is cli.Cli {}
+data Options {
+  file: cli.File,  // the design
+  days: Days = 7,  // how many days to run
+}
+
+Options is cli.Cli { file as "FILE" }
 
 // How long the program has to finish after a signal such as SIGTERM.
 const time_to_stop = 5s
+
+type LoadError { message: Text }
+
+fn load(file: cli.File) -> Design {
+  text = io.read_text(file.path()) catch e { fail LoadError { message: e.unquoted() } }
+  design.parse(text) catch e { fail LoadError { message: "{file.text()}: {e}" } }
+}
 
 // Takes over the terminal, runs the view until it ends, and then puts the terminal back.
 fn run_on_screen(edit app: App) -> ui.Ending {
@@ -29,8 +43,12 @@ fn run_on_screen(edit app: App) -> ui.Ending {
 }
 
 fn main() -> u8 {
-  _ = cli.read<Options>("wear") catch e { return cli.report(e) }
-  var app = App.new()
+  options = cli.read<Options>("wear") catch e { return cli.report(e) }
+  loaded = load(options.file) catch e {
+    return io.report(1, "wear: {system.unquoted_line(e.message)}")
+  }
+
+  var app = App.new(loaded, options.days)
   ending = run_on_screen(edit app) catch e {
     return io.report(1, "wear: can't use the terminal: {e}")
   }

@@ -1,9 +1,16 @@
 // These tests run the real main on a fake terminal. Time is simulated, so waiting takes no time.
 import sockets { FakeSignals }
-import system { FakeEnv, FakeLog, FakeStdin, FakeStdout }
+import system { FakeDisk, FakeEnv, FakeLog, FakeStdin, FakeStdout }
 import unix { FakeTerminal }
 
-with Env = FakeEnv.new(),
+fn disk_with_design() -> FakeDisk {
+  var disk = FakeDisk.new()
+  disk.files["my.face"] = copy "screen 29\ndigits HH:MM at 6,12\n".bytes
+  disk
+}
+
+with Env = FakeEnv { vars: Map(), arguments: ["my.face"] },
+  Fs, Disk = disk_with_design(),
   Log = FakeLog.new(),
   Signals = FakeSignals.new(),
   Stdin = FakeStdin { input: [], stays_open: true },
@@ -15,7 +22,7 @@ test "q quits, and the terminal is put back" {
   run_as_written()
   Stdin.after(2s, "q")
   expect main() == 0 and Terminal.mode is :normal
-  expect Stdout.out.contains("Face")
+  expect Stdout.out.contains("Day 1 of 7")
 }
 
 test "Ctrl-C isn't a success" {
@@ -34,4 +41,25 @@ test "the terminal is put back after SIGTERM" {
 test "it says so if there's no terminal" {
   Terminal.attached = false
   expect main() == 1 and Log.lines.any(line => line.contains("can't use the terminal"))
+}
+
+test "a design that's missing or wrong is reported before the terminal is touched" {
+  run_as_written()
+  Fs.files["my.face"] = copy "screen 5\nicon at 0,0\n#".bytes
+  expect main() == 1
+  Fs.files.clear()
+  expect main() == 1 and Stdout.out.is_empty()
+  expect Log.lines == [
+    "wear: my.face: line 2: pixel 0,0 is outside the round screen at 00:00",
+    "wear: my.face: no such file or folder",
+  ]
+}
+
+test "--days sets the length of the run" {
+  run_as_written()
+  Env.arguments = ["my.face", "--days", "30"]
+  Stdin.after(1s, "q")
+  expect main() == 0 and Stdout.out.contains("Day 1 of 30")
+  Env.arguments = ["my.face", "--days", each("0", "366")]
+  expect main() == 2
 }

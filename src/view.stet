@@ -1,12 +1,46 @@
 // What the terminal shows, and what each key does.
 import extra/term_ui as ui
+import extra/tui { Style }
 import ./app { App }
-import ./picture
+import ./clock
+import ./picture { Ink }
+
+const bold = Style { bold: true }
+const dim = Style { dim: true }
+const lit = Ink { color: :numbered(231), strength: 1 }
+
+const key_summary = "space pause  +/- speed  ←→ step  q quit"
 
 // This runs again after every key or timer, so it changes the state only inside a handler.
 pub fn show(edit app: App) {
-  ui.label("Face")
-  ui.canvas((edit frame) => picture.draw(edit frame, app.screen, 1, _ => picture.unlit))
-  if ui.is_pressed(:char('q'), help: "quit") { ui.quit() }
-  ui.key_help()
+  clock_line(app)
+  frame_now = app.comparison.face.frames[app.time_of_day()]
+  ui.canvas((edit frame) => picture.draw(edit frame, app.comparison.face.screen, 1, pixel => {
+    if frame_now.has(pixel) { lit } else { picture.unlit }
+  }))
+
+  ui.label(key_summary, style: dim)
+  handle_keys(edit app)
+  if app.is_playing() and ui.every("beat", app.speed.beat) { app.beat() }
+}
+
+fn handle_keys(edit app: App) {
+  if ui.is_pressed(:char(' ')) { app.toggle_pause() }
+  if ui.is_pressed(:char('+')) or ui.is_pressed(:char('=')) { app.speed_up() }
+  if ui.is_pressed(:char('-')) { app.slow_down() }
+  if ui.is_pressed(:left) { app.jump_to(app.elapsed() - 1) }
+  if ui.is_pressed(:right) { app.jump_to(app.elapsed() + 1) }
+  if ui.is_pressed(:char('s')) { app.jump_to(0) }
+  if ui.is_pressed(:char('e')) { app.jump_to(app.total_minutes()) }
+  if ui.is_pressed(:char('q')) { ui.quit() }
+}
+
+fn clock_line(app: App) {
+  time = if app.is_finished() { "24:00" } else { clock.format(app.time_of_day()) }
+  state = if app.is_finished() { "finished" } else if app.is_paused { "paused" } else { "playing" }
+  ui.row(gap: 2, () => {
+    ui.label("Day {app.day() + 1} of {app.days}, {time}", style: bold, width: :fixed(21))
+    ui.label("{state}, {app.speed.title}", width: :fixed(19))
+    ui.progress_bar(app.elapsed(), app.total_minutes(), style: dim)
+  })
 }

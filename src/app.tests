@@ -1,0 +1,52 @@
+const clock_face = """
+  screen 29
+  digits HH:MM at 6,12
+  hand minute at 14,14 length 9
+  pattern hop every 7: 0,0 2,1 -1,2
+  """
+
+fn app_of(text: Str, days: Days = 2) -> App { App.new(design.parse(text), days) }
+
+test "every speed leaves the same wear, and stops at the end" {
+  var app = app_of(clock_face), jumped = app_of(clock_face)
+  app.speed = each(Speed.all)
+
+  // No speed but the slowest two divides what's left.
+  app.jump_to(1)
+  app.toggle_pause()
+  while app.is_playing() { app.beat() }
+  jumped.jump_to(2880)
+  expect app.elapsed() == 2880 and app.day() == 1
+  expect app.comparison == jumped.comparison
+}
+
+test "each speed is as fast as its title says" {
+  expect Speed.all.map(speed => speed.minutes * 1000 / speed.beat.ms()) == [1, 10, 60, 360, 1440]
+}
+
+test "the speed stops at the slowest and the fastest" {
+  var app = app_of("screen 1")
+  for _ in 0..9 { app.speed_up() }
+  expect app.speed == :fastest
+  for _ in 0..9 { app.slow_down() }
+  expect app.speed == :crawl
+}
+
+test "nothing is counted during a pause" {
+  var app = app_of(clock_face)
+  app.beat()
+  app.toggle_pause()
+  app.beat()
+  expect app.elapsed() == 3
+}
+
+test "a step can't leave the run, and a finished run can be played again" {
+  var app = app_of(clock_face)
+  app.jump_to(-1)
+  expect app.elapsed() == 0
+  app.jump_to(2880)
+  app.jump_to(2881)
+  expect app.elapsed() == 2880
+  app.toggle_pause()
+  expect app.elapsed() == 0 and app.is_playing()
+}
