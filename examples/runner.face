@@ -1,28 +1,27 @@
 // A digital face that fits an 80 by 24 terminal.
-screen 29
+screen 27
 
-digits HH:MM at 6,12
+digits HH:MM at 5,11
 
 // A heart, all day.
-icon at 12,5
+icon at 11,4
   ##.##
   #####
   .###.
   ..#..
 
 // The moon at night, and the step count by day.
-icon at 13,20 during 22:00-07:00
+icon at 12,18 during 22:00-07:00
   .##
   ##.
   ##.
   .##
-digits 842 at 9,19 during 07:00-22:00
+digits 84 at 10,18 during 07:00-22:00
 
 // A bell while the alarm is snoozing.
-icon at 6,6 during 06:45-07:15
+icon at 5,6 during 06:45-07:15
+  .##.
   .##.
   ####
-  ####
-  .#..
 
 pattern leap every 15: 0,0 4,0 0,4 -4,0 0,-4

@@ -3,22 +3,17 @@ import extra/term_ui as ui
 import extra/tui { Style }
 import ./app { App }
 import ./clock
-import ./picture { Ink }
+import ./panes
 
 const bold = Style { bold: true }
 const dim = Style { dim: true }
-const lit = Ink { color: :numbered(231), strength: 1 }
 
 const key_summary = "space pause  +/- speed  ←→ step  q quit"
 
 // This runs again after every key or timer, so it changes the state only inside a handler.
 pub fn show(edit app: App) {
   clock_line(app)
-  frame_now = app.comparison.face.frames[app.time_of_day()]
-  ui.canvas((edit frame) => picture.draw(edit frame, app.comparison.face.screen, 1, pixel => {
-    if frame_now.has(pixel) { lit } else { picture.unlit }
-  }))
-
+  panes.show(app)
   ui.label(key_summary, style: dim)
   handle_keys(edit app)
   if app.is_playing() and ui.every("beat", app.speed.beat) { app.beat() }

@@ -1,4 +1,5 @@
 import ./design
+import ./heat
 
 const clock_face = """
   screen 29
@@ -63,4 +64,51 @@ test "the face shows the time" {
   shown = preview.press("e{left}")
   expect shown.contains("▀▀█ ▀▀█ ▄ █▀▀ █▀█")
   expect shown.contains("█▀▀ ▀▀█ ▄ ▀▀█ ▀▀█")
+}
+
+const dot_face = """
+  screen 29
+  icon at 14,14
+    #
+  """
+
+// Returns the colors on the heat map of a 29-pixel screen, apart from those of unlit pixels.
+fn heat_colors(frame: tui.Frame) -> List<tui.Color> {
+  var colors = List<tui.Color>()
+  for row in frame.runs()[2..17] {
+    var column = 0
+    for run in row {
+      if 31 <= column < 60 and run.style.color is :rgb(_, _, _) {
+        colors.push_unique(run.style.color)
+      }
+
+      column += run.text.char_count()
+    }
+  }
+
+  colors
+}
+
+test "the heat map grows, beside a list of the hottest pixels" {
+  var preview = Preview.new(dot_face)
+  expect heat_colors(preview.frame()).is_empty()
+  expect preview.wait(1s).contains("14,14        60")
+  expect heat_colors(preview.frame()) == [heat.ink(60, 2880).color]
+  expect preview.press("e").contains("14,14     2,880")
+  expect heat_colors(preview.frame()) == [heat.ink(2880, 2880).color]
+}
+
+test "a large terminal zooms in" {
+  expect Preview.new(clock_face, (140, 40)).press("").contains("██████  ██████")
+}
+
+test "a small terminal says what it lacks, and still shows the numbers" {
+  var preview = Preview.new(dot_face, (79, 24))
+  shown = preview.press("e")
+  expect shown.contains("need 1 more column.") and shown.contains("14,14     2,880")
+}
+
+test "any size of terminal can be drawn" (columns: u8, rows: u8) {
+  var preview = Preview.new(dot_face, (columns, rows))
+  _ = preview.press(right)
 }

@@ -1,0 +1,50 @@
+// The heat map's colors.
+import extra/tui { Color }
+import ./picture { Ink }
+
+// From cold to hot. Each is lighter than the last, so the order doesn't depend on seeing hues.
+const ramp: List<(u8, u8, u8)> = [
+  (35, 25, 95),
+  (105, 25, 120),
+  (185, 55, 85),
+  (240, 120, 25),
+  (250, 200, 50),
+  (255, 255, 215),
+]
+
+const shades_per_stop = 12
+
+// `full` is the length of the whole run, so a pixel only gets hotter as it plays, and a color means
+// the same under every pattern.
+pub fn ink(minutes: Int, full: Int) -> Ink {
+  require 0 <= minutes <= full and full > 0
+
+  if minutes == 0 { return picture.unlit }
+
+  // The square root lets the first hours show.
+  hottest_shade = (ramp.size - 1) * shades_per_stop
+  shade = (minutes * hottest_shade * hottest_shade / full).isqrt()
+  Ink { color: color_of(shade), strength: shade + 1 }
+}
+
+fn color_of(shade: Int) -> Color {
+  from = ramp[shade / shades_per_stop]
+  to = ramp[shade.ceil_div(shades_per_stop)]
+  part = shade % shades_per_stop
+  :rgb(blend(from.0, to.0, part), blend(from.1, to.1, part), blend(from.2, to.2, part))
+}
+
+fn blend(from: Int, to: Int, part: Int) -> u8 { u8(from + (to - from) * part / shades_per_stop) }
+
+test "one lit minute shows, and only a pixel that's always lit gets the hottest color" {
+  expect ink(0, 525_600) == picture.unlit
+  expect ink(1, 525_600).color == :rgb(35, 25, 95)
+  expect ink(525_599, 525_600).color != :rgb(255, 255, 215)
+  expect ink(525_600, 525_600).color == :rgb(255, 255, 215)
+}
+
+test "more wear never looks cooler" {
+  for minutes in 0..1440 {
+    expect ink(minutes, 1440).strength <= ink(minutes + 1, 1440).strength
+  }
+}
