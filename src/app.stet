@@ -1,7 +1,7 @@
 // The preview's state, and what the user can do to it. This module knows nothing about the
 // terminal.
 import ./clock { TimeOfDay, minutes_per_day }
-import ./comparison { Comparison }
+import ./comparison { Comparison, Trial }
 import ./design { Design }
 
 // A speed only says how many whole minutes each beat of the timer runs.
@@ -18,6 +18,7 @@ pub type Days = Int where 1 <= it <= 365
 pub type App {
   pub readonly comparison: Comparison,
   pub readonly days: Days,
+  pub readonly selected: Size = 0,
   pub readonly speed: Speed = :medium,
   pub readonly is_paused: Bool = false,
 }
@@ -40,6 +41,15 @@ pub fn App.day(self) -> Size { min(@elapsed() / minutes_per_day, @days - 1) }
 pub fn App.is_finished(self) -> Bool { @elapsed() == @total_minutes() }
 
 pub fn App.is_playing(self) -> Bool { not @is_paused and not @is_finished() }
+
+// The pattern that's being watched.
+pub fn App.trial(self) -> read Trial { @comparison.trials[@selected] }
+
+pub fn App.select(edit self, index: Size) {
+  require index < @comparison.trials.size
+
+  @selected = index
+}
 
 pub fn App.beat(edit self) {
   if @is_playing() {

@@ -2,14 +2,17 @@
 import extra/term_ui as ui
 import extra/tui { Style }
 import ./app { App }
+import ./clock
 import ./face { Face }
 import ./heat
+import ./pattern { Rejection }
 import ./picture { Ink }
 import ./screen { Point }
 import ./wear { Wear }
 
 const heading = Style { bold: true }
 const lit = Ink { color: :numbered(231), strength: 1 }
+const pushed_off = Ink { color: :numbered(196), strength: 2 }
 
 const gap = 2
 const sidebar_columns = 18
@@ -17,27 +20,27 @@ const hottest_listed = 6
 const legend_percents = [100, 50, 25, 10, 1]
 
 pub fn show(app: App) {
-  face = app.comparison.face
-  :running(wear) = app.comparison.trials[0] else panic("a face that stays still always fits")
-  ui.with_size((columns, rows) => {
+  face = app.comparison.face.value
+  ui.with_size((columns, rows) => ui.row(height: :fill, gap: gap, () => {
     // Each picture has a title above it.
     zoom = min((columns - sidebar_columns - 2 * gap) / 2, 2 * (rows - 1)) / face.screen.diameter
-    ui.row(height: :fill, gap: gap, () => {
-      if zoom < 1 {
-        ask_for_room(face.value, columns, rows)
-      } else {
-        face_pane(app, wear, zoom)
-        pane(
-          "Wear: {wear.pattern.name}",
-          face.value,
-          zoom,
-          pixel => heat.ink(wear.minutes_at(pixel), app.total_minutes()),
-        )
-      }
+    match app.trial() {
+      :running(wear) => {
+        if zoom < 1 {
+          ask_for_room(face, columns, rows)
+        } else {
+          face_pane(app, wear, zoom)
+          heat_pane(wear, app.total_minutes(), zoom)
+        }
 
-      sidebar(wear, app.total_minutes())
-    })
-  })
+        sidebar(wear, app.total_minutes())
+      }
+      :rejected(pattern, reason) => {
+        if zoom >= 1 { rejection_pane(face, reason, zoom) }
+        explain_rejection(pattern.name, reason)
+      }
+    }
+  }))
 }
 
 fn ask_for_room(face: Face, columns: Size, rows: Size) {
@@ -67,6 +70,33 @@ fn face_pane(app: App, wear: Wear, zoom: Int) {
     lit
   } else {
     picture.unlit
+  })
+}
+
+fn heat_pane(wear: Wear, total_minutes: Size, zoom: Int) {
+  pane(
+    "Wear: {wear.pattern.name}",
+    wear.face.value,
+    zoom,
+    pixel => heat.ink(wear.minutes_at(pixel), total_minutes),
+  )
+}
+
+// Shows the face unshifted, since the pixels to look at would otherwise be out of sight.
+fn rejection_pane(face: Face, reason: Rejection, zoom: Int) {
+  pane("Face at {clock.format(reason.time)}", face, zoom, pixel => {
+    if not face.frames[reason.time].has(pixel) { return picture.unlit }
+    if face.screen.has(pixel.plus(reason.shift)) { lit } else { pushed_off }
+  })
+}
+
+fn explain_rejection(name: Str, reason: Rejection) {
+  ui.column(width: :fill, gap: 1, () => {
+    ui.label("Rejected: {name}", style: heading)
+    ui.text(
+      "Pixel {reason.pixel} is lit at {clock.format(reason.time)}, and the shift {reason.shift} pushes it to {reason.pixel.plus(reason.shift)}, outside the round screen."
+    )
+    ui.text("The pixels that this shift pushes off are red. Move them inward, or shift less.")
   })
 }
 

@@ -4,16 +4,18 @@ import extra/tui { Style }
 import ./app { App }
 import ./clock
 import ./panes
+import ./pattern_list
 
 const bold = Style { bold: true }
 const dim = Style { dim: true }
 
-const key_summary = "space pause  +/- speed  ←→ step  q quit"
+const key_summary = "space pause  +/- speed  ←→ step  ↑↓ pattern  q quit"
 
 // This runs again after every key or timer, so it changes the state only inside a handler.
 pub fn show(edit app: App) {
   clock_line(app)
   panes.show(app)
+  pattern_list.show(edit app)
   ui.label(key_summary, style: dim)
   handle_keys(edit app)
   if app.is_playing() and ui.every("beat", app.speed.beat) { app.beat() }

@@ -35,6 +35,7 @@ fn Preview.wait(edit self, time: Duration) -> Text {
 }
 
 const left = "\x1b[D"
+const down = "\x1b[B"
 const right = "\x1b[C"
 
 test "the face plays at an hour a second, until it's paused" {
@@ -111,4 +112,33 @@ test "a small terminal says what it lacks, and still shows the numbers" {
 test "any size of terminal can be drawn" (columns: u8, rows: u8) {
   var preview = Preview.new(dot_face, (columns, rows))
   _ = preview.press(right)
+}
+
+test "the list compares every pattern with a still face" {
+  var preview = Preview.new(dot_face)
+  shown = preview.press("e")
+  expect shown.contains("▸ still      ■■■■■■■■■■■■■■■■ peak   2,880 min 100% lit")
+  expect shown.contains(
+    "  sway       ■■■■■■■■         peak   1,440 min  50% lit  50% cooler than still"
+  )
+  expect shown.contains(
+    "  orbit      ■■               peak     320 min  11% lit  88% cooler than still"
+  )
+}
+
+test "choosing a pattern shows its shift and its wear, at the same minute" {
+  var preview = Preview.new(dot_face)
+  shown = preview.press("{right.repeat(5)}{down}")
+  expect shown.contains("00:05")
+    and shown.contains("Face, shifted 1,0")
+    and shown.contains("Wear: sway")
+  expect shown.contains("14,14         3") and shown.contains("13,14         1")
+}
+
+test "a rejected pattern says why, and marks the pixels that it pushes off" {
+  var preview = Preview.new("{dot_face}\npattern far every 1: 0,0 15,0")
+  expect preview.press("").contains("rejected: shift 15,0 pushes pixel 14,14 off the screen")
+  shown = preview.press(down.repeat(4))
+  expect shown.contains("Rejected: far") and not shown.contains("Wear:")
+  expect preview.frame().runs().any(row => row.any(run => run.style.color == :numbered(196)))
 }

@@ -89,6 +89,17 @@ pub fn Wear.minutes_at(self, pixel: Point) -> Int {
   @counts[cell(pixel)]
 }
 
+// Returns the lit minutes of the hottest pixel.
+pub fn Wear.peak(self) -> Int {
+  claim every pixel: Point {
+    if is_in_grid(pixel) { @minutes_at(pixel) <= result }
+  }
+
+  claim any pixel: Point { is_in_grid(pixel) and @minutes_at(pixel) == result }
+
+  @counts.max() else panic("the grid isn't empty")
+}
+
 pub data HotPixel { pixel: Point, minutes: Int }
 
 // Returns the pixels that have been lit at all, hottest first. Ties are in reading order.

@@ -33,6 +33,7 @@ test "a pattern spreads a dot's wear, and the hottest pixels come first" {
   expect wear.hottest().is_empty()
   wear.seek(40)
   expect wear.hottest().map(hot => "{hot.pixel}={hot.minutes}") == ["5,6=20", "5,4=10", "6,5=10"]
+  expect wear.peak() == 20
 }
 
 test "a rejected pattern has no wear to run" {
