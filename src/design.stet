@@ -1,5 +1,6 @@
 // Reads a design file. README.md describes the format.
 import ./clock { TimeOfDay, Window }
+import ./crowding { Percent }
 import ./element { Coordinate, Element, Field, Hand, Length, Shape }
 import ./face { Face }
 import ./pattern { MinutesPerShift, Pattern, Shifts }
@@ -13,7 +14,9 @@ const built_in_patterns = [
   "pattern wander every 1: 0,0 1,-1 1,-2 0,-2 -1,-2 0,-1 -1,-1 -2,-1 -2,0 -2,1 -1,0 -1,1 -1,2 0,2 0,1 1,2 2,1 1,1 2,0 2,-1 1,0",
 ]
 
-pub data Design { face: Frozen<Face>, patterns: List<Pattern> }
+const default_limit = 15
+
+pub data Design { face: Frozen<Face>, limit: Percent, patterns: List<Pattern> }
 
 // `line_number` is none for something that the whole file lacks.
 pub data Mistake { line_number: Int?, message: Text }
@@ -30,6 +33,7 @@ type Placed { line_number: Int, element: Element }
 // What the lines so far have said.
 type Draft {
   screen: Screen? = none,
+  limit: Percent? = none,
   placed: List<Placed> = [],
   patterns: List<Pattern> = [],
   is_in_icon: Bool = false,
@@ -62,6 +66,10 @@ fn Draft.read(edit self, line: Str, line_number: Int) {
       if @screen is not none { fail BadLine { message: "the screen is given twice" } }
       @screen = parse_screen(words)
     }
+    "limit" => {
+      if @limit is not none { fail BadLine { message: "the limit is given twice" } }
+      @limit = parse_limit(words)
+    }
     "digits" | "hand" | "icon" =>
       @placed.push(Placed { line_number, element: parse_element(words) })
     "pattern" => {
@@ -72,7 +80,7 @@ fn Draft.read(edit self, line: Str, line_number: Int) {
 
       @patterns.push(added)
     }
-    else => fail expected("screen, digits, hand, icon or pattern")
+    else => fail expected("screen, limit, digits, hand, icon or pattern")
   }
 }
 
@@ -106,7 +114,7 @@ fn Draft.finish(self) -> Design {
     }
   }
 
-  Design { face: Frozen.of(drawn), patterns: @patterns }
+  Design { face: Frozen.of(drawn), limit: @limit else default_limit, patterns: @patterns }
 }
 
 fn expected(what: Str) -> BadLine { BadLine { message: "expected {what}" } }
@@ -121,6 +129,16 @@ fn parse_number(word: Str, low: Int, high: Int, what: Str) -> Int {
 fn parse_screen(words: [Str]) -> Screen {
   [_, diameter] = words else fail expected("`screen DIAMETER`")
   Screen { diameter: parse_number(diameter, 1, max_diameter, "a diameter") }
+}
+
+fn parse_limit(words: [Str]) -> Percent {
+  [_, share] = words else fail expected("`limit N%`")
+  parse_number(
+    share.strip_suffix("%") else fail expected("`limit N%`"),
+    0,
+    100,
+    "a whole percentage",
+  )
 }
 
 fn parse_element(words: [Str]) -> Element {

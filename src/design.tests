@@ -1,6 +1,7 @@
 const sample = """
   // Every part of the format.
   screen 29
+  limit 20%
   digits HH:MM at 6,12
   digits hh7 at 9,4 during 22:00-07:00
   digits : at 3,9 scale 2
@@ -34,6 +35,7 @@ test "a design with every kind of line" {
   ]
 
   design = parse(sample)
+  expect design.limit == 20
   expect design.face.frames == Face.new(Screen { diameter: 29 }, elements).frames
   expect design.patterns.map(each => each.name) == ["still", "sway", "orbit", "wander", "hop"]
   expect design.patterns[4] == Pattern {
@@ -59,6 +61,8 @@ test "the built-in patterns move a pixel at a time, and come back to where they 
   }
 }
 
+expect parse("screen 1").limit == 15
+expect mistake_in("limit 5%\nlimit 5%") == "line 2: the limit is given twice"
 expect mistake_in("") == "the design needs a line such as `screen 29`"
 
 expect mistake_in(each("screen 0", "screen 65", "screen big"))
@@ -67,7 +71,9 @@ expect mistake_in(each("screen 0", "screen 65", "screen big"))
 test "a mistake is reported with its line" {
   (line, message) = each(
     ("screen 9", "the screen is given twice"),
-    ("clock", "expected screen, digits,"),
+    ("clock", "expected screen, limit, digits,"),
+    ("limit 20", "expected `limit N%`"),
+    ("limit 101%", "expected a whole percentage from 0 to 100"),
     ("# note", "a row of pixels has to follow an icon line"),
     ("icon at 4,4", "the icon has no rows"),
     ("icon 4,4", "expected `icon at"),
