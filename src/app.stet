@@ -2,6 +2,7 @@
 // terminal.
 import ./clock { TimeOfDay, minutes_per_day }
 import ./comparison { Comparison, Trial }
+import ./crowding { Crowding }
 import ./design { Design }
 
 // A speed only says how many whole minutes each beat of the timer runs.
@@ -17,15 +18,21 @@ pub type Days = Int where 1 <= it <= 365
 
 pub type App {
   pub readonly comparison: Comparison,
+  pub readonly crowding: Crowding,
   pub readonly days: Days,
   pub readonly selected: Size = 0,
   pub readonly speed: Speed = :medium,
   pub readonly is_paused: Bool = false,
 }
   claim @comparison.elapsed <= @days * minutes_per_day
+  claim every time, frame in @comparison.face.frames { @crowding.lit[time] == frame.size }
 
 pub fn App.new(design: Design, days: Days) -> App {
-  App { comparison: Comparison.new(design.face, design.patterns), days }
+  App {
+    comparison: Comparison.new(design.face, design.patterns),
+    crowding: Crowding.new(design.face.value, design.limit),
+    days,
+  }
 }
 
 // The minutes that have been counted. The face shows the one after them.
@@ -71,4 +78,20 @@ pub fn App.slow_down(edit self) { @speed = Speed.all.get(Int(@speed) - 1) else @
 pub fn App.jump_to(edit self, minute: Int) {
   if 0 <= minute <= @total_minutes() { @comparison.seek(minute) }
   @is_paused = true
+}
+
+// Every day has the same worst minute, so this stays within the current one.
+pub fn App.jump_to_worst(edit self) {
+  claim every frame in @comparison.face.frames {
+    frame.size <= @comparison.face.frames[@time_of_day()].size
+  }
+
+  @jump_to(@day() * minutes_per_day + @crowding.worst())
+}
+
+// After the day's last crowded stretch, this goes back to its first.
+pub fn App.jump_to_next_crowded(edit self) {
+  if @crowding.next_stretch(@time_of_day()) is some(time) {
+    @jump_to(@day() * minutes_per_day + time)
+  }
 }

@@ -5,16 +5,18 @@ import ./app { App }
 import ./clock
 import ./panes
 import ./pattern_list
+import ./timeline
 
 const bold = Style { bold: true }
 const dim = Style { dim: true }
 
-const key_summary = "space pause  +/- speed  ←→ step  ↑↓ pattern  q quit"
+const key_summary = "space pause  +/- speed  ←→ step  ↑↓ pattern  w worst  q quit"
 
 // This runs again after every key or timer, so it changes the state only inside a handler.
 pub fn show(edit app: App) {
   clock_line(app)
   panes.show(app)
+  timeline.show(app)
   pattern_list.show(edit app)
   ui.label(key_summary, style: dim)
   handle_keys(edit app)
@@ -29,6 +31,8 @@ fn handle_keys(edit app: App) {
   if ui.is_pressed(:right) { app.jump_to(app.elapsed() + 1) }
   if ui.is_pressed(:char('s')) { app.jump_to(0) }
   if ui.is_pressed(:char('e')) { app.jump_to(app.total_minutes()) }
+  if ui.is_pressed(:char('w')) { app.jump_to_worst() }
+  if ui.is_pressed(:char('n')) { app.jump_to_next_crowded() }
   if ui.is_pressed(:char('q')) { ui.quit() }
 }
 

@@ -136,9 +136,48 @@ test "choosing a pattern shows its shift and its wear, at the same minute" {
 }
 
 test "a rejected pattern says why, and marks the pixels that it pushes off" {
-  var preview = Preview.new("{dot_face}\npattern far every 1: 0,0 15,0")
+  var preview = Preview.new("{dot_face}\npattern far every 1: 0,0 15,0", (80, 25))
   expect preview.press("").contains("rejected: shift 15,0 pushes pixel 14,14 off the screen")
   shown = preview.press(down.repeat(4))
   expect shown.contains("Rejected: far") and not shown.contains("Wear:")
   expect preview.frame().runs().any(row => row.any(run => run.style.color == :numbered(196)))
+}
+
+// The screen has 21 pixels.
+const busy_face = """
+  screen 5
+  limit 10%
+  icon at 1,2
+    ##
+  icon at 2,1 during 06:00-06:30
+    #
+  icon at 1,3 during 18:07-18:08
+    ###
+  """
+
+test "w jumps to the day's worst minute, forward or back, with the wear at that minute" {
+  var preview = Preview.new(busy_face)
+  shown = preview.press("w")
+  expect shown.contains("Day 1 of 2, 18:07      paused") and shown.contains("1,2       1,087")
+  expect shown.contains("Lit 23.9% TOO MUCH  Worst 18:07, 23.9%  Over 10%: 31 min a day, 30 so far")
+  expect preview.press(right).contains("Lit 9.6%            Worst")
+
+  later = preview.press("ew")
+  expect later.contains("Day 2 of 2, 18:07") and later.contains("1,2       2,527")
+}
+
+test "n goes round the day's crowded stretches" {
+  var preview = Preview.new(busy_face)
+  for time in ["06:00", "18:07", "06:00"] {
+    expect preview.press("n").contains("Day 1 of 2, {time}")
+  }
+
+  expect Preview.new(dot_face).press("n").contains("00:00      playing")
+}
+
+test "the chart shows even one crowded minute in red" {
+  var preview = Preview.new(busy_face)
+  chart = preview.frame().runs().first_where(row => row.any(run => run.text.contains("┃")))
+    else panic("no chart")
+  expect chart.filter(run => run.style.color == :red).map(run => run.text) == ["▃▃", "█"]
 }

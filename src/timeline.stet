@@ -1,0 +1,67 @@
+// Two rows about how much is lit: the figures, and a chart from midnight to midnight.
+import extra/term_ui as ui
+import extra/tui { Frame, Style }
+import ./app { App }
+import ./clock { TimeOfDay, minutes_per_day }
+import ./crowding { Crowding }
+
+const bars = ["▁", "▂", "▃", "▄", "▅", "▆", "▇", "█"]
+
+pub fn show(app: App) {
+  crowding = app.crowding
+  now = app.time_of_day()
+  ui.row(gap: 1, () => {
+    if crowding.is_crowded(now) {
+      ui.label(
+        "Lit {share(crowding, now)} TOO MUCH",
+        style: Style { color: :red, bold: true },
+        width: :fixed(19),
+      )
+    } else {
+      ui.label("Lit {share(crowding, now)}", style: Style { bold: true }, width: :fixed(19))
+    }
+
+    ui.label("Worst {clock.format(crowding.worst())}, {share(crowding, crowding.worst())} ")
+    each_day = crowding.minutes_within(minutes_per_day).with_commas()
+    so_far = crowding.minutes_within(app.elapsed()).with_commas()
+    ui.label("Over {crowding.limit}%: {each_day} min a day, {so_far} so far")
+  })
+
+  ui.row(gap: 1, () => {
+    ui.label("00:00", style: Style { dim: true })
+    ui.canvas(height: :fixed(1), (edit frame) => chart(edit frame, crowding, now))
+    ui.label("24:00", style: Style { dim: true })
+  })
+}
+
+// Rounds up, so that a minute that's over the limit never seems to be at it.
+fn share(crowding: Crowding, time: TimeOfDay) -> Text {
+  tenths = (crowding.lit[time] * 1000).ceil_div(crowding.screen_pixels)
+  "{tenths / 10}.{tenths % 10}%"
+}
+
+// Each column shows the busiest of its minutes, so that a single crowded one can't be missed. The
+// bars go from the day's least to its most.
+fn chart(edit frame: Frame, crowding: Crowding, now: TimeOfDay) {
+  least = crowding.lit.min() else panic("a day has minutes")
+  most = crowding.lit[crowding.worst()]
+  columns = min(frame.columns, minutes_per_day)
+  for column in 0..columns {
+    start = column * minutes_per_day / columns
+    end = (column + 1) * minutes_per_day / columns
+    busiest =
+      start + (crowding.lit[start..end].find_max_by(lit => lit) else panic("a column has minutes"))
+    height = if most == least {
+      0
+    } else {
+      (crowding.lit[busiest] - least) * (bars.size - 1) / (most - least)
+    }
+
+    style = Style { color: if crowding.is_crowded(busiest) { :red } else { :numbered(244) } }
+    if start <= now < end {
+      frame.put(column, 0, "┃", Style { bold: true })
+    } else {
+      frame.put(column, 0, bars[height], style)
+    }
+  }
+}
