@@ -16,6 +16,9 @@ pub table Speed | beat: Duration | minutes: Size | title: Str {
 
 pub type Days = Int where 1 <= it <= 365
 
+// What the last reload has to tell the user.
+pub type Notice = reloaded | not_reloaded(Text)
+
 pub type App {
   pub readonly comparison: Comparison,
   pub readonly crowding: Crowding,
@@ -23,6 +26,7 @@ pub type App {
   pub readonly selected: Size = 0,
   pub readonly speed: Speed = :medium,
   pub readonly is_paused: Bool = false,
+  pub notice: Notice? = none,
 }
   claim @comparison.elapsed <= @days * minutes_per_day
   claim every time, frame in @comparison.face.frames { @crowding.lit[time] == frame.size }
@@ -93,5 +97,22 @@ pub fn App.jump_to_worst(edit self) {
 pub fn App.jump_to_next_crowded(edit self) {
   if @crowding.next_stretch(@time_of_day()) is some(time) {
     @jump_to(@day() * minutes_per_day + time)
+  }
+}
+
+// Starts afresh with an edited design, and runs it to the same minute. The pattern that was being
+// watched is found again by its name.
+pub fn App.reload(edit self, design: Design) {
+  claim identical(@comparison.face, design.face) and @comparison.elapsed == old @comparison.elapsed
+
+  watched = design.patterns.find_where(pattern => pattern.name == @trial().pattern().name)
+  var fresh = App.new(design, @days)
+  fresh.comparison.seek(@elapsed())
+  self = App {
+    ..fresh,
+    selected: watched else 0,
+    speed: @speed,
+    is_paused: @is_paused,
+    notice: :reloaded,
   }
 }

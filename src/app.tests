@@ -50,3 +50,23 @@ test "a step can't leave the run, and a finished run can be played again" {
   app.toggle_pause()
   expect app.elapsed() == 0 and app.is_playing()
 }
+
+test "a reload is the same as having run the new design from the start" {
+  edited =
+    "screen 21\nlimit 1%\ndigits MM at 7,8\npattern new every 2: 1,1\npattern hop every 3: 0,1"
+  var app = app_of(clock_face), fresh = app_of(edited)
+  app.select(4)
+  app.speed_up()
+  app.jump_to(2000)
+  app.reload(design.parse(edited))
+  fresh.jump_to(2000)
+  expect app.comparison == fresh.comparison and app.crowding == fresh.crowding
+  expect app.selected == 5 and app.speed == :fast and app.is_paused
+}
+
+test "if the watched pattern is gone after a reload, the still face is shown" {
+  var app = app_of(clock_face)
+  app.select(4)
+  app.reload(design.parse("screen 5"))
+  expect app.trial().pattern().name == "still"
+}

@@ -8,7 +8,7 @@ import system
 import terminal
 import extra/term_ui as ui
 import ./app { App, Days }
-import ./design { Design }
+import ./design_file
 import ./view
 
 // Previews how a watch face wears its screen.
@@ -22,18 +22,11 @@ Options is cli.Cli { file as "FILE" }
 // How long the program has to finish after a signal such as SIGTERM.
 const time_to_stop = 5s
 
-type LoadError { message: Text }
-
-fn load(file: cli.File) -> Design {
-  text = io.read_text(file.path()) catch e { fail LoadError { message: e.unquoted() } }
-  design.parse(text) catch e { fail LoadError { message: "{file.text()}: {e}" } }
-}
-
 // Takes over the terminal, runs the view until it ends, and then puts the terminal back.
-fn run_on_screen(edit app: App) -> ui.Ending {
+fn run_on_screen(edit app: App, path: Path) -> ui.Ending {
   (ending, received) = terminal.full_screen(time_to_stop, screen => with ScreenIo = screen.io() {
     ui.run(edit app, (edit draft, edit provider) => with ui.View = edit provider {
-      view.show(edit draft)
+      view.show(edit draft, path)
     })
   })
 
@@ -44,12 +37,12 @@ fn run_on_screen(edit app: App) -> ui.Ending {
 
 fn main() -> u8 {
   options = cli.read<Options>("wear") catch e { return cli.report(e) }
-  loaded = load(options.file) catch e {
+  loaded = design_file.load(options.file.path()) catch e {
     return io.report(1, "wear: {system.unquoted_line(e.message)}")
   }
 
   var app = App.new(loaded, options.days)
-  ending = run_on_screen(edit app) catch e {
+  ending = run_on_screen(edit app, options.file.path()) catch e {
     return io.report(1, "wear: can't use the terminal: {e}")
   }
 

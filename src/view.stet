@@ -3,27 +3,30 @@ import extra/term_ui as ui
 import extra/tui { Style }
 import ./app { App }
 import ./clock
+import ./design_file
 import ./panes
 import ./pattern_list
 import ./timeline
 
 const bold = Style { bold: true }
 const dim = Style { dim: true }
+const notice_time = 2s
 
-const key_summary = "space pause  +/- speed  ←→ step  ↑↓ pattern  w worst  q quit"
+const key_summary = "space pause  +/- speed  ←→ step  ↑↓ pattern  w worst  r reload  q quit"
 
 // This runs again after every key or timer, so it changes the state only inside a handler.
-pub fn show(edit app: App) {
+pub fn show(edit app: App, path: Path) {
   clock_line(app)
   panes.show(app)
   timeline.show(app)
   pattern_list.show(edit app)
-  ui.label(key_summary, style: dim)
-  handle_keys(edit app)
+  status_line(edit app)
+  handle_keys(edit app, path)
+  if app.notice is some(:not_reloaded(message)) { reload_dialog(edit app, path, message) }
   if app.is_playing() and ui.every("beat", app.speed.beat) { app.beat() }
 }
 
-fn handle_keys(edit app: App) {
+fn handle_keys(edit app: App, path: Path) {
   if ui.is_pressed(:char(' ')) { app.toggle_pause() }
   if ui.is_pressed(:char('+')) or ui.is_pressed(:char('=')) { app.speed_up() }
   if ui.is_pressed(:char('-')) { app.slow_down() }
@@ -33,7 +36,34 @@ fn handle_keys(edit app: App) {
   if ui.is_pressed(:char('e')) { app.jump_to(app.total_minutes()) }
   if ui.is_pressed(:char('w')) { app.jump_to_worst() }
   if ui.is_pressed(:char('n')) { app.jump_to_next_crowded() }
+  if ui.is_pressed(:char('r')) { reload(edit app, path) }
   if ui.is_pressed(:char('q')) { ui.quit() }
+}
+
+fn reload(edit app: App, path: Path) {
+  edited = design_file.load(path) catch e {
+    app.notice = :not_reloaded(e.message)
+    return
+  }
+
+  app.reload(edited)
+}
+
+fn reload_dialog(edit app: App, path: Path, message: Str) {
+  ui.dialog("reload", "Not reloaded", gap: 1, () => {
+    ui.text(message, style: Style { color: :red })
+    if ui.is_pressed(:char('r'), help: "try again") { reload(edit app, path) }
+    if ui.is_pressed(:escape, help: "keep the old design") { app.notice = none }
+    if ui.is_pressed(:char('q'), help: "quit") { ui.quit() }
+    ui.key_help()
+  })
+}
+
+fn status_line(edit app: App) {
+  if app.notice != :reloaded { return ui.label(key_summary, style: dim) }
+
+  ui.label("Reloaded. The wear so far has been counted again.", style: Style { color: :green })
+  if ui.after("reloaded", notice_time) { app.notice = none }
 }
 
 fn clock_line(app: App) {

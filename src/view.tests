@@ -1,5 +1,8 @@
+import system { FakeDisk }
 import ./design
 import ./heat
+
+with Fs, Disk = FakeDisk.new()
 
 const clock_face = """
   screen 29
@@ -16,7 +19,7 @@ fn Preview.new(text: Str, size: (Int, Int) = (80, 24)) -> Preview {
 }
 
 fn Preview.frame(edit self) -> tui.Frame {
-  @session.render((edit provider) => with ui.View = edit provider { show(edit @app) })
+  @session.render((edit provider) => with ui.View = edit provider { show(edit @app, "my.face") })
 }
 
 // Returns the text on the terminal after these keys.
@@ -180,4 +183,29 @@ test "the chart shows even one crowded minute in red" {
   chart = preview.frame().runs().first_where(row => row.any(run => run.text.contains("┃")))
     else panic("no chart")
   expect chart.filter(run => run.style.color == :red).map(run => run.text) == ["▃▃", "█"]
+}
+
+fn save_design(text: Str) { Fs.files["my.face"] = copy text.bytes }
+
+test "r reloads the design, and judges its patterns again" {
+  var preview = Preview.new(dot_face)
+  expect not preview.press("e").contains("rejected")
+  save_design("screen 29\nicon at 28,14\n#")
+  shown = preview.press("r")
+  expect shown.contains("Reloaded") and shown.contains("sway       rejected")
+  expect shown.contains("28,14     2,880") and not shown.contains("14,14")
+  expect preview.wait(3s).contains("r reload")
+}
+
+test "a broken or missing file changes nothing, and can be tried again" {
+  var preview = Preview.new(dot_face)
+  before = preview.press("e")
+  expect preview.press("r").contains("my.face: no such file")
+  save_design("screen 29\nicon at 3")
+  expect preview.press("r").contains("my.face: line 2: expected X,Y")
+  expect preview.press("\x1b") == before
+
+  _ = preview.press("r")
+  save_design("screen 29\nicon at 9,9\n#")
+  expect preview.press("r").contains("9,9       2,880")
 }
