@@ -16,8 +16,8 @@ pub table Speed | beat: Duration | minutes: Size | title: Str {
 
 pub type Days = Int where 1 <= it <= 365
 
-// What the last reload has to tell the user.
-pub type Notice = reloaded | not_reloaded(Text)
+// What the user is being told.
+pub type Notice = help | reloaded | not_reloaded(Text)
 
 pub type App {
   pub readonly comparison: Comparison,

@@ -12,7 +12,19 @@ const bold = Style { bold: true }
 const dim = Style { dim: true }
 const notice_time = 2s
 
-const key_summary = "space pause  +/- speed  ←→ step  ↑↓ pattern  w worst  r reload  q quit"
+const key_summary = "space pause  +/- speed  ←→ step  ↑↓ pattern  w worst  r reload  ? keys  q quit"
+
+const keys = [
+  ("space", "pause or play"),
+  ("+ -", "play faster or slower"),
+  ("← →", "step a minute back or forward"),
+  ("↑ ↓", "choose the pattern to watch"),
+  ("w", "jump to the day's worst minute"),
+  ("n", "jump to the next time too much is lit"),
+  ("s e", "jump to the start or the end of the run"),
+  ("r", "reload the design"),
+  ("q", "quit"),
+]
 
 // This runs again after every key or timer, so it changes the state only inside a handler.
 pub fn show(edit app: App, path: Path) {
@@ -22,6 +34,7 @@ pub fn show(edit app: App, path: Path) {
   pattern_list.show(edit app)
   status_line(edit app)
   handle_keys(edit app, path)
+  if app.notice == :help { help_dialog(edit app) }
   if app.notice is some(:not_reloaded(message)) { reload_dialog(edit app, path, message) }
   if app.is_playing() and ui.every("beat", app.speed.beat) { app.beat() }
 }
@@ -37,7 +50,17 @@ fn handle_keys(edit app: App, path: Path) {
   if ui.is_pressed(:char('w')) { app.jump_to_worst() }
   if ui.is_pressed(:char('n')) { app.jump_to_next_crowded() }
   if ui.is_pressed(:char('r')) { reload(edit app, path) }
+  if ui.is_pressed(:char('?')) { app.notice = :help }
   if ui.is_pressed(:char('q')) { ui.quit() }
+}
+
+fn help_dialog(edit app: App) {
+  ui.dialog("help", "Keys", () => {
+    for (key, action) in keys { ui.label("{key.pad_end(7)}{action}") }
+    if ui.is_pressed(:escape, help: "close") or ui.is_pressed(:char('?')) { app.notice = none }
+    if ui.is_pressed(:char('q')) { ui.quit() }
+    ui.key_help()
+  })
 }
 
 fn reload(edit app: App, path: Path) {

@@ -209,3 +209,10 @@ test "a broken or missing file changes nothing, and can be tried again" {
   save_design("screen 29\nicon at 9,9\n#")
   expect preview.press("r").contains("9,9       2,880")
 }
+
+test "? lists the keys until it's closed" {
+  var preview = Preview.new(dot_face)
+  expect preview.press("?").contains("jump to the start or the end of the run")
+  expect preview.press(each("?", "\x1b")).contains("? keys  q quit")
+  expect not preview.press("").contains("jump to")
+}
