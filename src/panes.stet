@@ -37,7 +37,7 @@ pub fn show(app: App) {
       }
       :rejected(pattern, reason) => {
         if zoom >= 1 { rejection_pane(face, reason, zoom) }
-        explain_rejection(pattern.name, reason)
+        explain_rejection(pattern.name, reason, has_picture: zoom >= 1)
       }
     }
   }))
@@ -90,13 +90,13 @@ fn rejection_pane(face: Face, reason: Rejection, zoom: Int) {
   })
 }
 
-fn explain_rejection(name: Str, reason: Rejection) {
+fn explain_rejection(name: Str, reason: Rejection, has_picture: Bool) {
   ui.column(width: :fill, gap: 1, () => {
     ui.label("Rejected: {name}", style: heading)
     ui.text(
       "Pixel {reason.pixel} is lit at {clock.format(reason.time)}, and the shift {reason.shift} pushes it to {reason.pixel.plus(reason.shift)}, outside the round screen."
     )
-    ui.text("The pixels that this shift pushes off are red. Move them inward, or shift less.")
+    if has_picture { ui.text("The pixels that this shift pushes off are red.") }
   })
 }
 

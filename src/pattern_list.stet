@@ -42,21 +42,26 @@ fn summary(wear: Wear, still_peak: Int) -> Text {
   peak = wear.peak()
   if peak == 0 { return "no wear yet" }
 
+  // Thick shapes tie with a still face under small shifts, but fewer of their pixels do.
+  remark = if peak == still_peak {
+    "{wear.hottest().count(hot => hot.minutes == peak).with_noun("pixel", "pixels")} this hot"
+  } else {
+    against_still(peak, still_peak)
+  }
+
   bar = "■".repeat((peak * bar_columns).ceil_div(wear.elapsed)).pad_end(bar_columns)
   share = "{peak * 100 / wear.elapsed}%".pad_start(4)
-  "{bar} peak {peak.with_commas().pad_start(7)} min {share} lit  {against_still(peak, still_peak)}"
+  "{bar} peak {peak.with_commas().pad_start(7)} min {share} lit  {remark}"
 }
 
 // A pattern can make things worse, by moving elements that take turns onto the same pixel.
 fn against_still(peak: Int, still_peak: Int) -> Text {
-  if peak == still_peak { return "" }
-
   percent = (peak - still_peak).abs() * 100 / still_peak
   amount = if percent == 0 { "<1%" } else { "{percent}%" }
   "{amount} {if peak < still_peak { "cooler" } else { "hotter" }} than still"
 }
 
-expect against_still(100, 100) == "" and against_still(55, 100) == "45% cooler than still"
+expect against_still(55, 100) == "45% cooler than still"
 expect against_still(200, 100) == "100% hotter than still"
 expect against_still(999, 1000) == "<1% cooler than still"
 

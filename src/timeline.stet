@@ -59,7 +59,9 @@ fn chart(edit frame: Frame, crowding: Crowding, now: TimeOfDay) {
 
     style = Style { color: if crowding.is_crowded(busiest) { :red } else { :numbered(244) } }
     if start <= now < end {
-      frame.put(column, 0, "┃", Style { bold: true })
+      frame.put(column, 0, "┃", Style {
+        color: if crowding.is_crowded(busiest) { :red } else { :usual },
+      })
     } else {
       frame.put(column, 0, bars[height], style)
     }

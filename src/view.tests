@@ -216,3 +216,17 @@ test "? lists the keys until it's closed" {
   expect preview.press(each("?", "\x1b")).contains("? keys  q quit")
   expect not preview.press("").contains("jump to")
 }
+
+test "the marker for now doesn't hide a crowded minute" {
+  var preview = Preview.new(busy_face)
+  _ = preview.press("w")
+  expect preview.frame()
+    .runs()
+    .any(row => row.any(run => run.text == "┃" and run.style.color == :red))
+}
+
+test "patterns that tie with a still face are told apart by how many pixels are that hot" {
+  shown = Preview.new("screen 29\nicon at 12,14\n#####").press("e")
+  expect shown.contains("still      ■■■■■■■■■■■■■■■■ peak   2,880 min 100% lit  5 pixels this hot")
+  expect shown.contains("sway       ■■■■■■■■■■■■■■■■ peak   2,880 min 100% lit  3 pixels this hot")
+}
