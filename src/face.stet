@@ -23,6 +23,11 @@ pub fn Face.new(screen: Screen, elements: [Element]) -> Face {
     }
   }
 
+  // Only a face that does reach off the screen is refused.
+  claim if fails OffScreen { time, pixel, .. } {
+    is_covered(elements, time, pixel) and not screen.has(pixel)
+  }
+
   var frames = List<Set<Point>>()
   for time in 0..minutes_per_day { frames.push(draw_frame(screen, elements, time)) }
   Face { screen, frames }

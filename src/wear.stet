@@ -97,7 +97,8 @@ pub fn Wear.peak(self) -> Int {
 
   claim any pixel: Point { is_in_grid(pixel) and @minutes_at(pixel) == result }
 
-  @counts.max() else panic("the grid isn't empty")
+  index = @counts.find_max_by(count => count) else panic("the grid isn't empty")
+  @minutes_at(Point { x: index % max_diameter, y: index / max_diameter })
 }
 
 pub data HotPixel { pixel: Point, minutes: Int }
