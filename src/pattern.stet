@@ -1,5 +1,5 @@
 // Patterns for nudging the face around, and the rule that rejects one.
-import ./clock { TimeOfDay }
+import ./clock { TimeOfDay, minutes_per_day }
 import ./face { Face }
 import ./screen { Point }
 
@@ -14,6 +14,25 @@ pub fn Pattern.shift_at(self, minute: Size) -> Point {
   claim @shifts.has(result)
 
   @shifts[minute / @minutes_per_shift % @shifts.size]
+}
+
+// A cycle is a number of minutes after which the clock and the pattern both start over.
+pub fn Pattern.is_cycle(self, minutes: Int) -> Bool {
+  minutes > 0
+    and minutes % minutes_per_day == 0
+    and minutes % @minutes_per_shift == 0
+    and minutes / @minutes_per_shift % @shifts.size == 0
+}
+
+// Returns the shortest cycle, unless that's longer than `limit`.
+pub fn Pattern.cycle_within(self, limit: Size) -> Size? {
+  claim if result is some(cycle) { @is_cycle(cycle) }
+
+  for days in 1..=limit / minutes_per_day {
+    if @is_cycle(days * minutes_per_day) { return days * minutes_per_day }
+  }
+
+  none
 }
 
 // `pixel` is lit at `time`, and `shift` pushes it off the screen.

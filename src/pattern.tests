@@ -34,3 +34,10 @@ test "no pattern pushes anything off a dark face" {
   expect each_minute("far", [(63, -63)]).rejection(Face.new(screen.Screen { diameter: 5 }, []))
     is none
 }
+
+test "a cycle is the fewest whole days that the pattern fits into" {
+  pattern = Pattern { ..each_minute("slow", [(0, 0), (1, 0), (2, 0)]), minutes_per_shift: 7 }
+  expect pattern.cycle_within(100_000) == 7 * 1440
+  expect pattern.cycle_within(7 * 1440 - 1) is none
+  expect Pattern { ..pattern, minutes_per_shift: Int.max_value() }.cycle_within(525_600) is none
+}

@@ -47,8 +47,38 @@ pub fn Wear.new(face: Frozen<Face>, pattern: Pattern) -> Wear {
   Wear { face, pattern, elapsed: 0, counts: List.filled(max_diameter * max_diameter, 0) }
 }
 
-// Runs forward or back to this minute. It counts every minute on the way, however far it goes.
+// Runs forward or back to this minute, by the shortest way.
 pub fn Wear.seek(edit self, minute: Size) {
+  claim @elapsed == minute
+  claim identical(@face, old @face) and @pattern == old @pattern
+
+  distance = (minute - @elapsed).abs()
+  if @pattern.cycle_within(minute) is some(cycle) and cycle + minute % cycle < distance {
+    @restart()
+    @walk_to(cycle)
+    @repeat(minute / cycle)
+  } else if minute < distance {
+    @restart()
+  }
+
+  @walk_to(minute)
+}
+
+fn Wear.restart(edit self) {
+  @counts = List.filled(@counts.size, 0)
+  @elapsed = 0
+}
+
+// Every cycle adds the same wear, so a long jump only has to count the first.
+fn Wear.repeat(edit self, times: Size) {
+  proved require @pattern.is_cycle(@elapsed)
+
+  proof cycles_add_up(@face.value, @pattern, @elapsed, times)
+  @counts = @counts.map(count => count * times)
+  @elapsed *= times
+}
+
+fn Wear.walk_to(edit self, minute: Size) {
   claim @elapsed == minute
   claim identical(@face, old @face) and @pattern == old @pattern
 
@@ -112,3 +142,40 @@ pub fn Wear.hottest(self) -> List<HotPixel> {
 fn is_in_grid(pixel: Point) -> Bool { 0 <= pixel.x < max_diameter and 0 <= pixel.y < max_diameter }
 
 fn cell(pixel: Point) -> Int { pixel.y * max_diameter + pixel.x }
+
+proof fn cycles_add_up(face: Face, pattern: Pattern, cycle: Size, times: Int) {
+  require pattern.is_cycle(cycle) and times >= 0
+  claim every pixel: Point {
+    minutes_lit(face, pattern, pixel, cycle * times)
+      == minutes_lit(face, pattern, pixel, cycle) * times
+  }
+
+  if times > 0 {
+    cycles_add_up(face, pattern, cycle, times - 1)
+    wear_repeats(face, pattern, cycle, cycle * (times - 1))
+  }
+}
+
+proof fn wear_repeats(face: Face, pattern: Pattern, cycle: Size, more: Int) {
+  require pattern.is_cycle(cycle) and more >= 0
+  claim every pixel: Point {
+    minutes_lit(face, pattern, pixel, cycle + more)
+      == minutes_lit(face, pattern, pixel, cycle) + minutes_lit(face, pattern, pixel, more)
+  }
+
+  if more > 0 {
+    wear_repeats(face, pattern, cycle, more - 1)
+    multiple_plus(cycle, more - 1, pattern.minutes_per_shift)
+    multiple_plus(
+      cycle / pattern.minutes_per_shift,
+      (more - 1) / pattern.minutes_per_shift,
+      pattern.shifts.size,
+    )
+  }
+}
+
+proof fn multiple_plus(multiple: Int, more: Int, divisor: Int) {
+  require divisor > 0 and multiple >= 0 and more >= 0 and multiple % divisor == 0
+  claim (multiple + more) / divisor == multiple / divisor + more / divisor
+  claim (multiple + more) % divisor == more % divisor
+}

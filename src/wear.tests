@@ -71,3 +71,13 @@ test "any route to a minute agrees with a plain count" (
   expected = model_counts(analog(), pattern, stops.last() else 0)
   expect Map.of(wear.hottest(), hot => (hot.pixel, hot.minutes)) == expected
 }
+
+test "a jump over many cycles agrees with a plain count" {
+  // These start over with the clock after 1, 2, 7 and 11 days.
+  pattern = pattern_of(each(1, 320, 7, 11), [(0, 0), (1, 0), (-1, 1)])
+  var wear = wear_of(analog(), pattern)
+  wear.seek(each(0, 5000, 60_000))
+  wear.seek(25_001)
+  expect Map.of(wear.hottest(), hot => (hot.pixel, hot.minutes))
+    == model_counts(analog(), pattern, 25_001)
+}

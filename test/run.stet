@@ -1,6 +1,4 @@
 // Types into the built program, PROGRAM, on a terminal of its own, and checks what it draws.
-//
-// Keep this to starting, a key or two and quitting. Test whole screens with a ui.Session.
 import exec
 import io
 import net
@@ -31,8 +29,15 @@ fn main() {
   terminal = Exec.stream(child, :input) else panic("it has no terminal")
   var screen = tui.Pane.new(80, 24, 0)
   wait_for(terminal, edit screen, "playing")
+  terminal.add("w".bytes)
+  wait_for(terminal, edit screen, "08:08      paused")
+
+  // Like most editors, this replaces the file with a new one.
+  io.save("my.face", "screen 5\nicon at 4,2\n#\n")
+  terminal.add("r".bytes)
+  wait_for(terminal, edit screen, "sway       rejected")
   terminal.add("e".bytes)
-  wait_for(terminal, edit screen, "Day 7 of 7, 24:00")
+  wait_for(terminal, edit screen, "4,2      10,080")
   terminal.add("q".bytes)
 
   // Read to the end, since it can't end while the terminal's buffer is full.
