@@ -196,6 +196,11 @@ fn parse_fields(format: Str) -> List<Field> {
     rest = rest[size..]
   }
 
+  // Drawing them to find this out could take gigabytes, at a large scale.
+  if fields.size > max_diameter {
+    fail BadLine { message: "the digits are wider than any screen" }
+  }
+
   fields
 }
 

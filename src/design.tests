@@ -101,3 +101,6 @@ test "a mistake is reported with its line" {
 
 expect mistake_in("screen 9\nicon at 4,4\n#o#") == "line 3: expected only # and . in an icon's row"
 expect mistake_in("icon at 4,4\n#\nscreen 9\n#").starts_with("line 4: a row of pixels")
+
+expect mistake_in("screen 9\ndigits {"8".repeat(100_000)} at 0,0 scale 64")
+  == "line 2: the digits are wider than any screen"
