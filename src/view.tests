@@ -230,3 +230,47 @@ test "patterns that tie with a still face are told apart by how many pixels are 
   expect shown.contains("still      ■■■■■■■■■■■■■■■■ peak   2,880 min 100% lit  5 pixels this hot")
   expect shown.contains("sway       ■■■■■■■■■■■■■■■■ peak   2,880 min 100% lit  3 pixels this hot")
 }
+
+type Action =
+  | pause
+  | faster
+  | slower
+  | back
+  | forward
+  | next_pattern
+  | worst
+  | crowded
+  | start
+  | end
+  | reload
+  | wait
+
+table keys_for(action: Action) -> Str {
+  :pause        => " "
+  :faster       => "+"
+  :slower       => "-"
+  :back         => left
+  :forward      => right
+  :next_pattern => down
+  :worst        => "w"
+  :crowded      => "n"
+  :start        => "s"
+  :end          => "e"
+  :reload       => "r"
+  :wait         => ""
+}
+
+test "whatever keys are pressed, the wear is what a minute-by-minute run leaves" (
+  actions: [Action; 12],
+) {
+  text = "screen 9\nhand minute at 4,4 length 3\nicon at 3,4 during 23:00-01:00\n###"
+  save_design(text)
+  var preview = Preview.new(text), slow = App.new(design.parse(text), 2)
+  for action in actions {
+    _ = preview.press(keys_for(action))
+    _ = preview.wait(100ms)
+  }
+
+  for minute in 1..=preview.app.elapsed() { slow.jump_to(minute) }
+  expect preview.app.comparison == slow.comparison
+}
