@@ -16,3 +16,25 @@
 4. Patterns are compared fairly: over the same minutes, and with no lit pixel lost or added.
 5. No minute has more pixels lit than the one that's called the worst.
 6. A reload never mixes the old design's wear with the new one's, and a broken file changes nothing.
+
+## Other rules that a user would notice
+- A run starts at midnight, playing at an hour a second, and stops at its end. Space then replays it.
+- The counts cover the minutes before the one on the face, so they're all 0 at the start.
+- The face is the same every day. A pattern carries on through midnight without restarting.
+- A pixel is on the screen if its center is inside the circle. A design that lights one outside it,
+  before any shift, is refused with its line and the time.
+- `during` includes its first time but not its second, and may run past midnight.
+- Steps and jumps pause the run, and going back takes away the wear of the minutes undone.
+- `w` and `n` stay within the current day. `n` does nothing if too much is never lit.
+- A reload keeps the minute, the speed, the pause and the watched pattern. If that pattern's name is
+  gone, it shows `still`.
+- Pattern names can't repeat, and the built-in ones can't be redefined.
+- Heat colors are scaled to the whole run, and are the same under every pattern.
+- Hottest pixels that tie are listed in reading order.
+- The share of the screen that's lit is rounded up, and a pattern's percentages are rounded down.
+- The chart's bars go from the day's least lit to its most. A column is red if any of its minutes is
+  over the limit.
+- The pictures grow with the terminal. If they don't fit, it says how much room they need, and the
+  numbers carry on.
+- The program exits with 1 if it can't load the design or use the terminal, with 2 for a wrong command
+  line, and with 130 after Ctrl-C.
