@@ -32,10 +32,6 @@ pub fn Screen.pixels(self) -> List<Point> {
 
   var pixels = List<Point>()
   for y in 0..@diameter {
-    invariant every pixel: Point {
-      if @has(pixel) and pixel.y < y { pixels.has(pixel) }
-    }
-
     for x in 0..@diameter {
       invariant every pixel: Point {
         if @has(pixel) and (pixel.y < y or pixel.y == y and pixel.x < x) { pixels.has(pixel) }

@@ -165,7 +165,11 @@ proof fn wear_repeats(face: Face, pattern: Pattern, cycle: Size, more: Int) {
 
   if more > 0 {
     wear_repeats(face, pattern, cycle, more - 1)
+
+    // One cycle later, the pattern has taken a whole number of steps.
     multiple_plus(cycle, more - 1, pattern.minutes_per_shift)
+
+    // Those steps make a whole number of rounds, so it's at the same shift.
     multiple_plus(
       cycle / pattern.minutes_per_shift,
       (more - 1) / pattern.minutes_per_shift,
