@@ -104,6 +104,8 @@ pub fn App.jump_to_next_crowded(edit self) {
 // watched is found again by its name.
 pub fn App.reload(edit self, design: Design) {
   claim identical(@comparison.face, design.face) and @comparison.elapsed == old @comparison.elapsed
+  claim @comparison.trials.size == design.patterns.size
+  claim every index, trial in @comparison.trials { trial.pattern() == design.patterns[index] }
 
   watched = design.patterns.find_where(pattern => pattern.name == @trial().pattern().name)
   var fresh = App.new(design, @days)
