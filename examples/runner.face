@@ -24,5 +24,5 @@ icon at 5,6 during 06:45-07:15
   .##.
   ####
 
-// This one is rejected, because it pushes the bell off the screen.
+// This one is rejected, because it pushes the heart off the screen.
 pattern leap every 15: 0,0 5,0 0,5 -5,0 0,-5

@@ -76,7 +76,7 @@ fn reload_dialog(edit app: App, path: Path, message: Str) {
   ui.dialog("reload", "Not reloaded", gap: 1, () => {
     ui.text(message, style: Style { color: :red })
     if ui.is_pressed(:char('r'), help: "try again") { reload(edit app, path) }
-    if ui.is_pressed(:escape, help: "keep the old design") { app.notice = none }
+    if ui.is_pressed(:escape, help: "keep the old one") { app.notice = none }
     if ui.is_pressed(:char('q'), help: "quit") { ui.quit() }
     ui.key_help()
   })
