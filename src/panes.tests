@@ -1,0 +1,176 @@
+// Reads the pictures back from the terminal, and compares every pixel with a model of one face.
+import extra/tui { Color }
+import ./design
+import ./screen { Screen }
+
+// Nothing here is symmetrical, the icons overlap, and `hop` is out of step with the clock. So a
+// pixel that's drawn in the wrong place, or for the wrong minute, shows.
+const lopsided = """
+  screen 9
+  icon at 3,2
+    ##
+    #.
+  icon at 3,3 during 06:00-23:58
+    ###
+  icon at 5,5 during 23:00-00:03
+    #
+  icon at 4,6 during 07:30-07:31
+    ##
+  pattern hop every 7: 0,0 2,1 -1,2
+  pattern sink every 1: 0,0 -3,2
+  """
+
+const round = Screen { diameter: 9 }
+const hop = 4
+const sink = 5
+const run_minutes = 2880
+
+fn model_frame(time: Int) -> Set<(Int, Int)> {
+  var frame = Set.of([(3, 2), (4, 2), (3, 3)])
+  if 360 <= time < 1438 { frame.extend([(4, 3), (5, 3)]) }
+  if time >= 1380 or time < 3 { frame.add((5, 5)) }
+  if time == 450 { frame.extend([(4, 6), (5, 6)]) }
+  frame
+}
+
+// Returns the pixels that are lit at this minute of the run, under `hop`.
+fn model_lit(minute: Int) -> List<Point> {
+  (right, down) = [(0, 0), (2, 1), (-1, 2)][minute / 7 % 3]
+  model_frame(minute % 1440).map(((x, y)) => Point { x: x + right, y: y + down })
+}
+
+fn model_wear(elapsed: Int) -> Map<Point, Int> {
+  var wear = Map<Point, Int>()
+  for minute in 0..elapsed {
+    for pixel in model_lit(minute) { wear.increment(pixel) }
+  }
+
+  wear
+}
+
+// Draws the panes in the smallest room that has this zoom.
+fn drawn(pattern: Size, minute: Int, zoom: Int = 1) -> tui.Frame {
+  var app = App.new(design.parse(lopsided), 2), session = ui.Session.new((18 * zoom + 22, 16))
+  app.select(pattern)
+  app.jump_to(minute)
+  session.render((edit provider) => with ui.View = edit provider { show(app) })
+}
+
+// Returns the colors of the upper and the lower half of each cell in a row.
+fn halves(row: [tui.Run]) -> List<(Color, Color)> {
+  row.flat_map(
+    run => run.text.char_list().map(
+      glyph => (
+        if glyph is '█' | '▀' { run.style.color } else { run.style.background },
+        if glyph is '█' | '▄' { run.style.color } else { run.style.background },
+      )
+    )
+  )
+}
+
+// Returns the places where the picture that starts at the column `left` has the wrong color.
+fn wrong_pixels(
+  frame: tui.Frame,
+  left: Int,
+  zoom: Int,
+  expected: fn(Point) -> Color,
+) -> List<Point> {
+  rows = frame.runs()[1..].map(row => halves(row))
+  var wrong = List<Point>()
+  for y in 0..9 * zoom {
+    for x in 0..9 * zoom {
+      (upper, lower) = rows[y / 2].get(left + x) else (Color.usual, Color.usual)
+      pixel = Point { x: x / zoom, y: y / zoom }
+      color = if round.has(pixel) { expected(pixel) } else { Color.usual }
+      if color != if y % 2 == 0 { upper } else { lower } { wrong.push_unique(pixel) }
+    }
+  }
+
+  wrong
+}
+
+const white = Color.numbered(231)
+const dark = Color.numbered(234)
+const red = Color.numbered(196)
+
+// These have every shift and every icon, on both days, and the two ends of the run.
+fn some_minute() -> Int {
+  each(0, 7, 14, 450, 1439, 1440, 1442, 1890, 2879, run_minutes)
+}
+
+test "the face is drawn where its wear is counted" {
+  (minute, zoom) = (some_minute(), each(1, 3))
+  shown = model_lit(minute)
+  expect wrong_pixels(drawn(hop, minute, zoom), 0, zoom, pixel => if shown.has(pixel) {
+    white
+  } else {
+    dark
+  }) == []
+}
+
+expect drawn(hop, 1449, 3).text().contains("Face, shifted 0,0")
+expect drawn(hop, 1442, 3).text().contains("Face, shifted -1,2")
+
+test "each pixel of the heat map has the color of its own wear" {
+  (minute, zoom) = (some_minute(), each(1, 3))
+  wear = model_wear(minute)
+  expect wrong_pixels(
+    drawn(hop, minute, zoom),
+    9 * zoom + 2,
+    zoom,
+    pixel => heat.ink(wear.get(pixel) else 0, run_minutes).color,
+  ) == []
+}
+
+// Returns the words and the swatch's color of some rows of the sidebar, at zoom 1.
+fn swatches(frame: tui.Frame, from: Size, to: Size) -> List<(Text, Color)> {
+  lines = frame.text().lines()
+  rows = frame.runs()
+  var found = List<(Text, Color)>()
+  for row in from..to {
+    (color, _) = halves(rows[row]).get(22) else continue
+    words = lines[row].words().list().last_items(2).join(" ")
+    if color != :usual { found.push((words, color)) }
+  }
+
+  found
+}
+
+test "the six hottest pixels are listed in order, in their colors on the heat map" {
+  minute = some_minute()
+  hottest = model_wear(minute)
+    .map((pixel, minutes) => (pixel, minutes))
+    .sorted_by(((pixel, minutes)) => (-minutes, pixel.y, pixel.x))
+  expect swatches(drawn(hop, minute), 1, 7) == hottest.first_items(6).map(
+    ((pixel, minutes)) => (
+      "{pixel.x},{pixel.y} {minutes.with_commas()}",
+      heat.ink(minutes, run_minutes).color,
+    )
+  )
+}
+
+test "the legend has the heat map's colors for shares of the whole run" {
+  expect swatches(drawn(hop, 450), 9, 14) == [
+    ("100% 2,880", heat.ink(2880, run_minutes).color),
+    ("50% 1,440", heat.ink(1440, run_minutes).color),
+    ("25% 720", heat.ink(720, run_minutes).color),
+    ("10% 288", heat.ink(288, run_minutes).color),
+    ("1% 28", heat.ink(28, run_minutes).color),
+  ]
+}
+
+test "a rejection is pictured at its own time, with just the pixels that it pushes off in red" {
+  zoom = each(1, 3)
+  frame = drawn(sink, each(0, 1000), zoom)
+  expect wrong_pixels(frame, 0, zoom, pixel => {
+    if (pixel.x, pixel.y) == (4, 6) { return red }
+    if model_frame(450).has((pixel.x, pixel.y)) { white } else { dark }
+  }) == []
+}
+
+test "a rejection names its time, its pixel and where that would go" {
+  frame = drawn(sink, 0, 3).text()
+  expect frame.contains("Face at 07:30") and frame.contains("Rejected: sink")
+  expect frame.contains("Pixel 4,6 is lit at 07:30, and the shift -3,2")
+  expect frame.contains("it to 1,8, outside")
+}
