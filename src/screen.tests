@@ -5,7 +5,8 @@ test "a small screen is its grid without the corners" {
   expect screen.has(Point { x: 4, y: 3 }) and not screen.has(Point { x: 4, y: 4 })
 }
 
-test "a pixel is on the screen if it's within the radius" (diameter: Diameter) {
+test "a pixel is on the screen if it's within the radius" {
+  diameter = each(1..=max_diameter)
   radius = F64(diameter) / 2.0
   for y in -2..66 {
     for x in -2..66 {
