@@ -3,6 +3,8 @@
 import ./clock { TimeOfDay, minutes_per_day }
 import ./face { Face }
 
+part proofs/crowding
+
 pub type Percent = Int where 0 <= it <= 100
 
 pub type Crowding {
@@ -14,7 +16,7 @@ pub type Crowding {
   claim @lit.size == minutes_per_day
 
 pub fn Crowding.new(face: Face, limit: Percent) -> Crowding {
-  claim result.limit == limit
+  claim result.limit == limit and result.screen_pixels == face.screen.pixels().size
   claim every time, frame in face.frames { result.lit[time] == frame.size }
 
   Crowding {
@@ -25,6 +27,9 @@ pub fn Crowding.new(face: Face, limit: Percent) -> Crowding {
 }
 
 pub fn Crowding.is_crowded(self, time: TimeOfDay) -> Bool {
+  // More are lit than the most whole pixels that the limit allows.
+  claim result == (@lit[time] > @screen_pixels * @limit / 100)
+
   @lit[time] * 100 > @limit * @screen_pixels
 }
 
@@ -35,26 +40,61 @@ pub fn Crowding.worst(self) -> TimeOfDay {
   @lit.find_max_by(lit => lit) else panic("a day has minutes")
 }
 
+// Whether too much is lit at this minute of the run, on whichever day it falls.
+pub spec fn Crowding.is_over(self, minute: Int) -> Bool {
+  @is_crowded(minute.floor_mod(minutes_per_day))
+}
+
 // Counts the crowded ones among the run's first `elapsed` minutes.
 pub fn Crowding.minutes_within(self, elapsed: Size) -> Int {
+  claim result == range_list(0, elapsed).count(minute => @is_over(minute))
+
   var count = 0
   for time in 0..minutes_per_day {
+    invariant count == @count_before(time, elapsed)
+
     if @is_crowded(time) {
       count += elapsed / minutes_per_day + Int(time < elapsed % minutes_per_day)
     }
   }
 
+  proof count_is_exact(self, elapsed)
   count
 }
 
-// Returns when the next crowded stretch begins, going round the clock. A face that's crowded all
-// day has one stretch, from midnight.
+pub spec fn Crowding.turns_crowded(self, time: TimeOfDay) -> Bool {
+  @is_crowded(time) and not @is_crowded(if time == 0 { minutes_per_day - 1 } else { time - 1 })
+}
+
+// A face that's crowded all day has one stretch, from midnight.
+pub spec fn Crowding.begins_stretch(self, time: TimeOfDay) -> Bool {
+  @turns_crowded(time) or time == 0 and every other in 0..minutes_per_day { @is_crowded(other) }
+}
+
+// The wait is a whole day if the times are the same.
+pub spec fn minutes_until(from: TimeOfDay, to: TimeOfDay) -> Int {
+  if to > from { to - from } else { minutes_per_day - from + to }
+}
+
+// Returns when the next crowded stretch begins, going round the clock.
 pub fn Crowding.next_stretch(self, after: TimeOfDay) -> TimeOfDay? {
+  claim (result is none) == every time in 0..minutes_per_day { not @is_crowded(time) }
+  claim if result is some(next) {
+    @begins_stretch(next) and every time in 0..minutes_per_day {
+      if @begins_stretch(time) { minutes_until(after, next) <= minutes_until(after, time) }
+    }
+  }
+
   for ahead in 1..=minutes_per_day {
+    invariant every time in 0..minutes_per_day {
+      if minutes_until(after, time) < ahead { not @turns_crowded(time) }
+    }
+
     time = (after + ahead) % minutes_per_day
     before = (after + ahead - 1) % minutes_per_day
     if @is_crowded(time) and not @is_crowded(before) { return time }
   }
 
+  proof all_or_none(self)
   if @is_crowded(0) { 0 } else { none }
 }
