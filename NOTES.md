@@ -25,7 +25,8 @@
   before any shift, is refused with its line and the time.
 - `during` includes its first time but not its second, and may run past midnight.
 - Steps and jumps pause the run, and going back takes away the wear of the minutes undone.
-- `w` and `n` stay within the current day. `n` does nothing if too much is never lit.
+- `w` and `n` stay within the current day. After the day's last crowded stretch, or at the end of the
+  run, `n` goes back to the day's first. It does nothing if too much is never lit.
 - A reload keeps the minute, the speed, the pause and the watched pattern. If that pattern's name is
   gone, it shows `still`.
 - Pattern names can't repeat, and the built-in ones can't be redefined.

@@ -30,6 +30,7 @@ pub type App {
 }
   claim @comparison.elapsed <= @days * minutes_per_day
   claim every time, frame in @comparison.face.frames { @crowding.lit[time] == frame.size }
+  claim @crowding.screen_pixels == @comparison.face.screen.pixels().size
 
 pub fn App.new(design: Design, days: Days) -> App {
   App {
@@ -47,7 +48,15 @@ pub fn App.total_minutes(self) -> Size { @days * minutes_per_day }
 pub fn App.time_of_day(self) -> TimeOfDay { @elapsed() % minutes_per_day }
 
 // Days count from 0. The midnight that ends the run belongs to its last day.
-pub fn App.day(self) -> Size { min(@elapsed() / minutes_per_day, @days - 1) }
+pub fn App.day(self) -> Size {
+  claim if @is_finished() {
+    result == @days - 1
+  } else {
+    result * minutes_per_day + @time_of_day() == @elapsed()
+  }
+
+  min(@elapsed() / minutes_per_day, @days - 1)
+}
 
 pub fn App.is_finished(self) -> Bool { @elapsed() == @total_minutes() }
 
@@ -86,6 +95,7 @@ pub fn App.jump_to(edit self, minute: Int) {
 
 // Every day has the same worst minute, so this stays within the current one.
 pub fn App.jump_to_worst(edit self) {
+  claim @is_paused and @elapsed() == (old self).day() * minutes_per_day + @crowding.worst()
   claim every frame in @comparison.face.frames {
     frame.size <= @comparison.face.frames[@time_of_day()].size
   }
@@ -95,9 +105,29 @@ pub fn App.jump_to_worst(edit self) {
 
 // After the day's last crowded stretch, this goes back to its first.
 pub fn App.jump_to_next_crowded(edit self) {
-  if @crowding.next_stretch(@time_of_day()) is some(time) {
-    @jump_to(@day() * minutes_per_day + time)
+  claim if every time in 0..minutes_per_day { not @crowding.is_crowded(time) } {
+    identical(self, old self)
+  } else {
+    @is_paused
+      and @elapsed() / minutes_per_day == (old self).day()
+      and @crowding.begins_stretch(@time_of_day())
   }
+
+  // No stretch is skipped, whether it's later in the day or it's reached by going back.
+  claim every time in 0..minutes_per_day {
+    (start, from) = ((old self).day() * minutes_per_day + time, (old self).elapsed())
+    if @crowding.begins_stretch(time) {
+      if start > from {
+        from < @elapsed() <= start
+      } else {
+        from < @elapsed() or @elapsed() <= start
+      }
+    }
+  }
+
+  // The run's end shows midnight's face, but it comes after all of its day's stretches.
+  now = if @is_finished() { minutes_per_day - 1 } else { @time_of_day() }
+  if @crowding.next_stretch(now) is some(time) { @jump_to(@day() * minutes_per_day + time) }
 }
 
 // Starts afresh with an edited design, and runs it to the same minute. The pattern that was being

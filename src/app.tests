@@ -70,3 +70,39 @@ test "if the watched pattern is gone after a reload, the still face is shown" {
   app.reload(design.parse("screen 5"))
   expect app.trial().pattern().name == "still"
 }
+
+// Too much is lit from midnight, and in two later stretches. The worst minute is at 18:07.
+const busy_face = """
+  screen 5
+  limit 0%
+  icon at 2,2 during 00:00-00:10
+    #
+  icon at 2,2 during 06:00-06:30
+    #
+  icon at 1,2 during 18:07-18:08
+    ###
+  """
+
+test "the next crowded stretch is in the same day, and after its last comes its first" {
+  var app = app_of(busy_face, 365)
+  midnight = each(0, 1, 200, 364) * 1440
+  (from, to) = each((0, 360), (359, 360), (360, 1087), (1087, 0), (1439, 0))
+  app.jump_to(midnight + from)
+  app.jump_to_next_crowded()
+  expect app.elapsed() == midnight + to
+}
+
+test "from the end of the run, the next crowded stretch is the last day's first" {
+  var app = app_of(busy_face, 3)
+  app.jump_to(3 * 1440)
+  app.jump_to_next_crowded()
+  expect app.elapsed() == 2 * 1440
+}
+
+test "the worst minute is in the same day" {
+  var app = app_of(busy_face, 365)
+  (from, day) = each((0, 0), (1439, 0), (1440, 1), (200 * 1440 + 1200, 200), (365 * 1440, 364))
+  app.jump_to(from)
+  app.jump_to_worst()
+  expect app.elapsed() == day * 1440 + 1087
+}
