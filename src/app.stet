@@ -33,11 +33,26 @@ pub type App {
   claim @crowding.screen_pixels == @comparison.face.screen.pixels().size
 
 pub fn App.new(design: Design, days: Days) -> App {
+  claim result.shows(design) and result.days == days and result.elapsed() == 0
+
   App {
     comparison: Comparison.new(design.face, design.patterns),
     crowding: Crowding.new(design.face.value, design.limit),
     days,
   }
+}
+
+// The face, the limit and the patterns are all this design's.
+pub spec fn App.shows(self, design: Design) -> Bool {
+  identical(@comparison.face, design.face)
+    and @crowding.limit == design.limit
+    and @comparison.trials.size == design.patterns.size
+    and every index, trial in @comparison.trials { trial.pattern() == design.patterns[index] }
+}
+
+// Nothing differs, except perhaps the notice.
+pub spec fn App.is_same_run(self, other: App) -> Bool {
+  identical(self, App { ..other, notice: @notice })
 }
 
 // The minutes that have been counted. The face shows the one after them.
@@ -72,6 +87,13 @@ pub fn App.select(edit self, index: Size) {
 }
 
 pub fn App.beat(edit self) {
+  claim @elapsed()
+    == if old @is_paused {
+      (old self).elapsed()
+    } else {
+      min((old self).elapsed() + @speed.minutes, @days * minutes_per_day)
+    }
+
   if @is_playing() {
     @comparison.seek(min(@elapsed() + @speed.minutes, @total_minutes()))
   }
@@ -89,6 +111,10 @@ pub fn App.slow_down(edit self) { @speed = Speed.all.get(Int(@speed) - 1) else @
 
 // Pauses at this minute of the run. There's nothing before the start or after the end to go to.
 pub fn App.jump_to(edit self, minute: Int) {
+  claim @is_paused
+  claim @elapsed()
+    == if 0 <= minute <= @days * minutes_per_day { minute } else { (old self).elapsed() }
+
   if 0 <= minute <= @total_minutes() { @comparison.seek(minute) }
   @is_paused = true
 }
@@ -133,9 +159,13 @@ pub fn App.jump_to_next_crowded(edit self) {
 // Starts afresh with an edited design, and runs it to the same minute. The pattern that was being
 // watched is found again by its name.
 pub fn App.reload(edit self, design: Design) {
-  claim identical(@comparison.face, design.face) and @comparison.elapsed == old @comparison.elapsed
-  claim @comparison.trials.size == design.patterns.size
-  claim every index, trial in @comparison.trials { trial.pattern() == design.patterns[index] }
+  claim @shows(design) and @elapsed() == (old self).elapsed()
+  claim @days == old @days and @speed == old @speed and @is_paused == old @is_paused
+  claim if design.patterns.any(pattern => pattern.name == (old self).trial().pattern().name) {
+    @trial().pattern().name == (old self).trial().pattern().name
+  } else {
+    @selected == 0
+  }
 
   watched = design.patterns.find_where(pattern => pattern.name == @trial().pattern().name)
   var fresh = App.new(design, @days)
