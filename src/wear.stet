@@ -133,8 +133,28 @@ pub fn Wear.peak(self) -> Int {
 
 pub data HotPixel { pixel: Point, minutes: Int }
 
+pub spec fn HotPixel.ranks_above(self, other: HotPixel) -> Bool {
+  @minutes > other.minutes or @minutes == other.minutes and @pixel.is_before(other.pixel)
+}
+
 // Returns the pixels that have been lit at all, hottest first. Ties are in reading order.
 pub fn Wear.hottest(self) -> List<HotPixel> {
+  claim every hot in result {
+    hot.minutes > 0 and hot.minutes == minutes_lit(@face.value, @pattern, hot.pixel, @elapsed)
+  }
+
+  // No pixel that has any wear is left out, wherever it is.
+  claim every pixel: Point {
+    if minutes_lit(@face.value, @pattern, pixel, @elapsed) > 0 {
+      any hot in result { hot.pixel == pixel }
+    }
+  }
+
+  claim every later in 0..result.size {
+    every earlier in 0..later { result[earlier].ranks_above(result[later]) }
+  }
+
+  proof wear_stays_on_screen(@face.value, @pattern, @elapsed)
   all = @face.screen.pixels().map(pixel => HotPixel { pixel, minutes: @minutes_at(pixel) })
   all.filter(hot => hot.minutes > 0).sorted_by(hot => -hot.minutes)
 }
@@ -182,4 +202,13 @@ proof fn multiple_plus(multiple: Int, more: Int, divisor: Int) {
   require divisor > 0 and multiple >= 0 and more >= 0 and multiple % divisor == 0
   claim (multiple + more) / divisor == multiple / divisor + more / divisor
   claim (multiple + more) % divisor == more % divisor
+}
+
+proof fn wear_stays_on_screen(face: Face, pattern: Pattern, elapsed: Int) {
+  require pattern.fits(face)
+  claim every pixel: Point {
+    if minutes_lit(face, pattern, pixel, elapsed) > 0 { face.screen.has(pixel) }
+  }
+
+  if elapsed > 0 { wear_stays_on_screen(face, pattern, elapsed - 1) }
 }
