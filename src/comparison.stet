@@ -49,3 +49,12 @@ pub fn Comparison.seek(edit self, minute: Size) {
 
   @elapsed = minute
 }
+
+// Every pattern leaves the same total wear, so a lower peak can only come from spreading it.
+pub proof fn totals_are_equal(comparison: Comparison, first: Size, second: Size) {
+  require first < comparison.trials.size and second < comparison.trials.size
+  claim if comparison.trials[first] is :running(one)
+      and comparison.trials[second] is :running(other) {
+    one.hottest().sum(hot => hot.minutes) == other.hottest().sum(hot => hot.minutes)
+  }
+}

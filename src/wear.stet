@@ -4,6 +4,8 @@ import ./face { Face }
 import ./pattern { Pattern }
 import ./screen { Point, Screen, max_diameter }
 
+part proofs/wear
+
 // The counts cover the run's first `elapsed` minutes.
 pub type Wear {
   pub readonly face: Frozen<Face>,
@@ -36,6 +38,13 @@ pub spec fn minutes_lit(face: Face, pattern: Pattern, pixel: Point, elapsed: Int
 
 pub spec fn lands_on(frame: Set<Point>, shift: Point, pixel: Point) -> Bool {
   any lit in frame { lit.x + shift.x == pixel.x and lit.y + shift.y == pixel.y }
+}
+
+// The wear that the unshifted face leaves in the run's first `elapsed` minutes, over all its
+// pixels.
+pub spec fn total_lit(face: Face, elapsed: Int) -> Int {
+  if elapsed <= 0 { return 0 }
+  total_lit(face, elapsed - 1) + face.frames[(elapsed - 1) % minutes_per_day].size
 }
 
 // Fails with the reason if the pattern is rejected.
@@ -154,7 +163,11 @@ pub fn Wear.hottest(self) -> List<HotPixel> {
     every earlier in 0..later { result[earlier].ranks_above(result[later]) }
   }
 
+  // A pattern moves wear around, but never loses or adds any.
+  claim result.sum(hot => hot.minutes) == total_lit(@face.value, @elapsed)
+
   proof wear_stays_on_screen(@face.value, @pattern, @elapsed)
+  proof wear_is_conserved(@face.value, @pattern, @face.screen.pixels(), @elapsed)
   all = @face.screen.pixels().map(pixel => HotPixel { pixel, minutes: @minutes_at(pixel) })
   all.filter(hot => hot.minutes > 0).sorted_by(hot => -hot.minutes)
 }
@@ -162,53 +175,3 @@ pub fn Wear.hottest(self) -> List<HotPixel> {
 fn is_in_grid(pixel: Point) -> Bool { 0 <= pixel.x < max_diameter and 0 <= pixel.y < max_diameter }
 
 fn cell(pixel: Point) -> Int { pixel.y * max_diameter + pixel.x }
-
-proof fn cycles_add_up(face: Face, pattern: Pattern, cycle: Size, times: Int) {
-  require pattern.is_cycle(cycle) and times >= 0
-  claim every pixel: Point {
-    minutes_lit(face, pattern, pixel, cycle * times)
-      == minutes_lit(face, pattern, pixel, cycle) * times
-  }
-
-  if times > 0 {
-    cycles_add_up(face, pattern, cycle, times - 1)
-    wear_repeats(face, pattern, cycle, cycle * (times - 1))
-  }
-}
-
-proof fn wear_repeats(face: Face, pattern: Pattern, cycle: Size, more: Int) {
-  require pattern.is_cycle(cycle) and more >= 0
-  claim every pixel: Point {
-    minutes_lit(face, pattern, pixel, cycle + more)
-      == minutes_lit(face, pattern, pixel, cycle) + minutes_lit(face, pattern, pixel, more)
-  }
-
-  if more > 0 {
-    wear_repeats(face, pattern, cycle, more - 1)
-
-    // One cycle later, the pattern has taken a whole number of steps.
-    multiple_plus(cycle, more - 1, pattern.minutes_per_shift)
-
-    // Those steps make a whole number of rounds, so it's at the same shift.
-    multiple_plus(
-      cycle / pattern.minutes_per_shift,
-      (more - 1) / pattern.minutes_per_shift,
-      pattern.shifts.size,
-    )
-  }
-}
-
-proof fn multiple_plus(multiple: Int, more: Int, divisor: Int) {
-  require divisor > 0 and multiple >= 0 and more >= 0 and multiple % divisor == 0
-  claim (multiple + more) / divisor == multiple / divisor + more / divisor
-  claim (multiple + more) % divisor == more % divisor
-}
-
-proof fn wear_stays_on_screen(face: Face, pattern: Pattern, elapsed: Int) {
-  require pattern.fits(face)
-  claim every pixel: Point {
-    if minutes_lit(face, pattern, pixel, elapsed) > 0 { face.screen.has(pixel) }
-  }
-
-  if elapsed > 0 { wear_stays_on_screen(face, pattern, elapsed - 1) }
-}
