@@ -13,6 +13,10 @@ expect format(0) == "00:00" and format(545) == "09:05" and format(1439) == "23:5
 pub data Window { start: TimeOfDay, end: TimeOfDay }
 
 pub fn Window.has(self, time: TimeOfDay) -> Bool {
+  // Counting forward from the start, the time comes before the end does.
+  claim result
+    == ((time - @start).floor_mod(minutes_per_day) < (@end - @start).floor_mod(minutes_per_day))
+
   if @start <= @end { @start <= time < @end } else { time >= @start or time < @end }
 }
 

@@ -17,11 +17,13 @@ pub type Comparison {
   pub readonly elapsed: Size,
   pub readonly trials: List<Trial>,
 }
-  // Every pattern that fits has run the same face for the same minutes.
+  // Every pattern that fits has run the same face for the same minutes. Each of the others
+  // keeps a true reason.
   claim every trial in @trials {
     match trial {
       :running(wear) => identical(wear.face, @face) and wear.elapsed == @elapsed
-      :rejected(pattern, _) => not pattern.fits(@face.value)
+      :rejected(pattern, reason) =>
+        not pattern.fits(@face.value) and reason.is_true_of(pattern, @face.value)
     }
   }
 

@@ -63,6 +63,7 @@ test "the built-in patterns move a pixel at a time, and come back to where they 
 
 expect parse("screen 1").limit == 15
 expect mistake_in("limit 5%\nlimit 5%") == "line 2: the limit is given twice"
+expect mistake_in(each("screen", "screen 9 9")) == "line 1: expected `screen DIAMETER`"
 expect mistake_in("") == "the design needs a line such as `screen 29`"
 
 expect mistake_in(each("screen 0", "screen 65", "screen big"))
@@ -73,6 +74,7 @@ test "a mistake is reported with its line" {
     ("screen 9", "the screen is given twice"),
     ("clock", "expected screen, limit, digits,"),
     ("limit 20", "expected `limit N%`"),
+    ("limit 20 %", "expected `limit N%`"),
     ("limit 101%", "expected a whole percentage from 0 to 100"),
     ("# note", "a row of pixels has to follow an icon line"),
     ("icon at 4,4", "the icon has no rows"),
@@ -81,6 +83,7 @@ test "a mistake is reported with its line" {
     ("icon at -1,4", "expected X from 0 to 63"),
     ("icon at 4,99999999999999999999", "expected Y from 0 to 63"),
     ("icon at 4,4 during 9:00", "expected two times"),
+    ("icon at 4,4 during 9-10", "expected a time such as 07:30"),
     ("icon at 4,4 during 9:00-24:00", "expected an hour from 0 to 23"),
     ("icon at 4,4 during 9:60-10:00", "expected a minute from 0 to 59"),
     ("icon at 4,4 during 9:00-09:00", "expected two different times"),
@@ -91,6 +94,8 @@ test "a mistake is reported with its line" {
     ("hand hour at 4,4", "expected `hand"),
     ("hand minute at 5,4 length 4", "pixel 7,0 is outside the round screen at 00:04"),
     ("pattern hop: 0,0", "expected `pattern"),
+    ("pattern hop every 1", "expected `pattern"),
+    ("pattern hop every often: 0,0", "expected `pattern"),
     ("pattern hop every 0: 0,0", "expected at least 1 minute"),
     ("pattern hop every 1:", "expected at least one shift"),
     ("pattern hop every 1: 64,0", "expected X from -63 to 63"),
@@ -98,6 +103,9 @@ test "a mistake is reported with its line" {
   )
   expect mistake_in("screen 9\n\n{line}").starts_with("line 3: {message}")
 }
+
+expect mistake_in("screen 9\nicon at 4,4\n#\nicon at 0,0 during 05:00-06:00\n#\nicon at 3,3\n#")
+  == "line 4: pixel 0,0 is outside the round screen at 05:00"
 
 expect mistake_in("screen 9\nicon at 4,4\n#o#") == "line 3: expected only # and . in an icon's row"
 expect mistake_in("icon at 4,4\n#\nscreen 9\n#").starts_with("line 4: a row of pixels")

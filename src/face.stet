@@ -23,9 +23,9 @@ pub fn Face.new(screen: Screen, elements: [Element]) -> Face {
     }
   }
 
-  // Only a face that does reach off the screen is refused.
-  claim if fails OffScreen { time, pixel, .. } {
-    is_covered(elements, time, pixel) and not screen.has(pixel)
+  // Only a face that does reach off the screen is refused, and the element that's blamed does so.
+  claim if fails OffScreen { element, time, pixel } {
+    element < elements.size and elements[element].pixels(time).has(pixel) and not screen.has(pixel)
   }
 
   var frames = List<Set<Point>>()

@@ -38,6 +38,12 @@ pub fn Pattern.cycle_within(self, limit: Size) -> Size? {
 // `pixel` is lit at `time`, and `shift` pushes it off the screen.
 pub data Rejection { shift: Point, pixel: Point, time: TimeOfDay }
 
+pub spec fn Rejection.is_true_of(self, pattern: Pattern, face: Face) -> Bool {
+  pattern.shifts.has(@shift)
+    and face.frames[@time].has(@pixel)
+    and not face.screen.has(@pixel.plus(@shift))
+}
+
 pub spec fn Pattern.fits(self, face: Face) -> Bool {
   every frame in face.frames {
     every pixel in frame {
@@ -49,11 +55,7 @@ pub spec fn Pattern.fits(self, face: Face) -> Bool {
 // A real watch's pattern isn't in step with its clock, so any shift may meet any time of day.
 pub fn Pattern.rejection(self, face: Face) -> Rejection? {
   claim (result is none) == @fits(face)
-  claim if result is some(reason) {
-    @shifts.has(reason.shift)
-      and face.frames[reason.time].has(reason.pixel)
-      and not face.screen.has(reason.pixel.plus(reason.shift))
-  }
+  claim if result is some(reason) { reason.is_true_of(self, face) }
 
   for pixel in face.screen.pixels() {
     shift = @shifts.first_where(shift => not face.screen.has(pixel.plus(shift))) else continue
