@@ -48,3 +48,16 @@ test "more wear never looks cooler" {
     expect ink(minutes, 1440).strength <= ink(minutes + 1, 1440).strength
   }
 }
+
+// The pictures' tests take these colors as given, and a strength isn't what the user sees.
+test "each shade is lighter than the last" {
+  lightness = List.filled_by(61, shade => {
+    :rgb(red, green, blue) = color_of(shade) else panic("a shade is an RGB color")
+    299 * Int(red) + 587 * Int(green) + 114 * Int(blue)
+  })
+
+  for shade in 1..lightness.size { expect lightness[shade - 1] < lightness[shade] }
+  for minutes in 1..=1440 {
+    expect ink(minutes, 1440).color == color_of(ink(minutes, 1440).strength - 1)
+  }
+}
