@@ -51,6 +51,7 @@ pub fn Crowding.minutes_within(self, elapsed: Size) -> Int {
 
   var count = 0
   for time in 0..minutes_per_day {
+    // The loop goes by time of day, and the lemma below ties that to going minute by minute.
     invariant count == @count_before(time, elapsed)
 
     if @is_crowded(time) {

@@ -46,9 +46,28 @@ fn draw_frame(screen: Screen, elements: [Element], time: TimeOfDay) -> Set<Point
     every pixel: Point { result.has(pixel) == is_covered(elements, time, pixel) }
   }
 
+  claim if fails OffScreen { element, time: at, pixel } {
+    at == time
+      and element < elements.size
+      and elements[element].pixels(time).has(pixel)
+      and not screen.has(pixel)
+  }
+
   var frame = Set<Point>()
   for index, element in elements {
-    for pixel in element.pixels(time) {
+    // The prover can do without these two invariants, but only by its longer search.
+    invariant every pixel: Point {
+      frame.has(pixel) == any done in 0..index { elements[done].pixels(time).has(pixel) }
+    }
+
+    spec before = frame
+    pixels = element.pixels(time)
+    for drawn, pixel in pixels {
+      // What's lit is what was before this element, and its pixels so far.
+      invariant every other: Point {
+        frame.has(other) == (before.has(other) or pixels[..drawn].has(other))
+      }
+
       if not screen.has(pixel) { fail OffScreen { element: index, time, pixel } }
       frame.add(pixel)
     }

@@ -11,12 +11,6 @@ proof fn all_or_none(crowding: Crowding) {
   } by {
     crowded_before(crowding, 0, time)
   }
-
-  prove every time in 0..minutes_per_day {
-    if crowding.is_crowded(0) { crowding.is_crowded(time) }
-  } by {
-    crowded_before(crowding, time, minutes_per_day - 1)
-  }
 }
 
 proof fn crowded_before(crowding: Crowding, earlier: TimeOfDay, later: TimeOfDay) {
