@@ -54,19 +54,50 @@ left and right, `orbit` covers a 3 by 3 square, and `wander` covers a disc 5 pix
 
 ## What's proved
 
+Wear:
 - A pixel's count is exactly the number of minutes so far in which the shifted face lit it. So it's
   the same at every speed, and after any pause, step or jump.
 - A pixel is lit when any element covers it, and gains at most one minute each minute, however many
   elements overlap there.
-- A pattern is rejected exactly when one of its shifts would push a pixel that's ever lit off the
-  screen, and a rejected pattern never counts any wear.
-- All the other patterns have run the same face for the same minutes, and a peak is the highest count.
-- After a jump to the worst minute, no time of day has more pixels lit.
-- After a reload, all the wear is the new design's, up to the same minute.
+- The ranking of hottest pixels has every pixel with any wear, once, with its own count. It's hottest
+  first, with ties in reading order. A peak is the highest count.
+
+Patterns:
+- A pattern is rejected exactly when one of its shifts would push a pixel that's ever lit outside the
+  circle, and a rejected pattern never counts any wear. The shift, pixel and time that it's rejected
+  for do break that rule.
+- All the other patterns have run the same face for the same minutes, and leave the same total wear,
+  which is that of the unshifted face.
+
+Too much lit:
+- A minute is over the limit exactly when more than that share of the round screen's pixels are lit,
+  and the count of such minutes so far is exact.
+- A jump to the worst minute stays in the day. No time of day has more pixels lit, and no earlier one
+  has as many.
+- A jump to the next crowded stretch stays in the day, lands where one begins and skips none. It does
+  nothing if too much is never lit.
+
+Playing and reloading:
+- Each beat of the timer runs the speed's number of minutes, or none during a pause. A step or a jump
+  pauses at the minute that was asked for. Neither leaves the run.
+- After a reload, the limit, the patterns and all the wear are the new design's, up to the same minute.
+  The speed and the pause are kept, and so is the watched pattern if its name is still there.
+- If the file can't be loaded, a reload changes nothing but the notice that says so.
 
 ## What's only tested
 
-The proofs take as given which pixels an element covers, and which are inside the round screen. Those
-are tested, and so are reading a design, keeping the old one if that fails, finding the minutes over
-the limit, the list of hottest pixels, that every pattern leaves the same total wear, the keys, and all
-that's drawn. The program isn't proved free of panics: indexes and overflow are checked at run time.
+The proofs begin after a design has been read, and end before anything is drawn.
+
+- **Reading a design,** including which files count as broken, and **which pixels an element covers,**
+  have fixed cases. Hands also get generated lengths.
+- **Which key does what** is compared with a model, on generated runs of keys, beats and edits to the
+  file. How often the timer beats has fixed cases.
+- **The face, the heat map and a rejection's picture** are read back from the terminal, and each pixel
+  is compared with a model of one design, at chosen minutes and two zooms. So are the six hottest
+  pixels that are listed.
+- **The chart** is checked column by column for one crowded minute, at generated times and widths. The
+  figures, the patterns' rows and the heat colors have fixed cases.
+- **The built program** is run on a real terminal, once with the largest screen for the most days.
+
+The program isn't proved free of panics. Indexes, overflow and `require` lines are checked at run
+time, and a proof says nothing about a call that fails one.
