@@ -8,6 +8,7 @@ const clock_face = """
 fn app_of(text: Str, days: Days = 2) -> App { App.new(design.parse(text), days) }
 
 test "every speed leaves the same wear, and stops at the end" {
+  set_time_limit(120s)  // With --coverage, the claims are run at every beat too.
   var app = app_of(clock_face), jumped = app_of(clock_face)
   app.speed = each(Speed.all)
 
