@@ -416,3 +416,7 @@ test "q quits from the face and from both dialogs" {
   _ = preview.press("q")
   expect preview.session.has_quit()
 }
+
+test "at the end of the run, the chart's marker is at 24:00" {
+  expect Preview.new(dot_face).press("e").contains("▁┃ 24:00")
+}
