@@ -420,3 +420,16 @@ test "q quits from the face and from both dialogs" {
 test "at the end of the run, the chart's marker is at 24:00" {
   expect Preview.new(dot_face).press("e").contains("▁┃ 24:00")
 }
+
+type RunMinute = Int where 0 <= it <= 2880
+
+test "the chart's marker is at the time that the clock shows" (minute: RunMinute) {
+  var preview = Preview.new("screen 1")
+  preview.app.jump_to(minute)
+  lines = preview.press("").lines()
+  (hours, some(minutes)) = lines[0].words().list()[4].cut(':') else panic("no clock")
+  time = (hours.to_int() else panic("no hours")) * 60 + (minutes.to_int() else panic("no minutes"))
+  chart = lines[18].words().list()[1].char_list()
+  column = chart.find('┃') else panic("no marker")
+  expect column * 1440 / chart.size <= time <= (column + 1) * 1440 / chart.size
+}
