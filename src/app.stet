@@ -73,6 +73,14 @@ pub fn App.day(self) -> Size {
   min(@elapsed() / minutes_per_day, @days - 1)
 }
 
+// How far the run has got through its day. The run's end shows midnight's face, but here it counts
+// as the day's last minute.
+pub fn App.place_in_day(self) -> TimeOfDay {
+  claim @day() * minutes_per_day + result == min(@elapsed(), @total_minutes() - 1)
+
+  if @is_finished() { minutes_per_day - 1 } else { @time_of_day() }
+}
+
 pub fn App.is_finished(self) -> Bool { @elapsed() == @total_minutes() }
 
 pub fn App.is_playing(self) -> Bool { not @is_paused and not @is_finished() }
@@ -151,9 +159,9 @@ pub fn App.jump_to_next_crowded(edit self) {
     }
   }
 
-  // The run's end shows midnight's face, but it comes after all of its day's stretches.
-  now = if @is_finished() { minutes_per_day - 1 } else { @time_of_day() }
-  if @crowding.next_stretch(now) is some(time) { @jump_to(@day() * minutes_per_day + time) }
+  if @crowding.next_stretch(@place_in_day()) is some(time) {
+    @jump_to(@day() * minutes_per_day + time)
+  }
 }
 
 // Starts afresh with an edited design, and runs it to the same minute. The pattern that was being

@@ -29,7 +29,7 @@ pub fn show(app: App) {
 
   ui.row(gap: 1, () => {
     ui.label("00:00", style: Style { dim: true })
-    ui.canvas(height: :fixed(1), (edit frame) => chart(edit frame, crowding, now))
+    ui.canvas(height: :fixed(1), (edit frame) => chart(edit frame, crowding, app.place_in_day()))
     ui.label("24:00", style: Style { dim: true })
   })
 }
