@@ -112,3 +112,8 @@ expect mistake_in("icon at 4,4\n#\nscreen 9\n#").starts_with("line 4: a row of p
 
 expect mistake_in("screen 9\ndigits {"8".repeat(100_000)} at 0,0 scale 64")
   == "line 2: the digits are wider than any screen"
+
+test "an icon that's shaped with spaces is refused" {
+  expect mistake_in("screen 9\nicon at 3,3\n   #\n  ###\n   #")
+    == "line 4: an icon's rows have to line up, so write . for an unlit pixel"
+}
