@@ -117,3 +117,24 @@ test "an icon that's shaped with spaces is refused" {
   expect mistake_in("screen 9\nicon at 3,3\n   #\n  ###\n   #")
     == "line 4: an icon's rows have to line up, so write . for an unlit pixel"
 }
+
+type Indent = Int where 0 <= it <= 2
+
+test "an icon lights what its rows show in the file, and is refused if they don't line up" (
+  rows: [(Indent, [Bool; 3]); 3],
+) {
+  var text = "screen 9\nicon at 3,3", drawn = Set<Point>()
+  for y, (indent, lights) in rows {
+    text.add("\n{" ".repeat(indent)}")
+    for x, is_lit in lights {
+      text.add(if is_lit { "#" } else { "." })
+      if is_lit { drawn.add(Point { x: 3 + x, y: 3 + y }) }
+    }
+  }
+
+  if rows.all(row => row.0 == rows[0].0) {
+    expect parse(text).face.frames[0] == drawn
+  } else {
+    expect parse(text) fails Mistake { .. }
+  }
+}
