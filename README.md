@@ -44,7 +44,7 @@ Each pattern's row shows its *peak*, which is the lit minutes of its hottest pix
 | `limit N%` | Too much is lit when more than this share of the screen is. The default is 15%. |
 | `digits FORMAT at X,Y` | Digits of 3 by 5 pixels. FORMAT is made of `HH` (24 hours), `hh` (12 hours), `MM`, `:` and fixed digits. Add `scale N` to enlarge them. |
 | `hand hour at X,Y length N` | An `hour` or a `minute` hand, which turns on that pixel. |
-| `icon at X,Y` | The rows below it, where `#` is lit and `.` isn't. |
+| `icon at X,Y` | The rows below it, where `#` is lit and `.` isn't. Indent them all alike. |
 | `pattern NAME every N: X,Y ...` | Shifts the face by each X,Y in turn, for N minutes each. |
 
 End a `digits`, `hand` or `icon` line with `during HH:MM-HH:MM` to show it for only part of each day.

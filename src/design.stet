@@ -37,6 +37,7 @@ type Draft {
   placed: List<Placed> = [],
   patterns: List<Pattern> = [],
   is_in_icon: Bool = false,
+  icon_indent: Text = "",
 }
 
 pub fn parse(text: Str) -> Design {
@@ -47,7 +48,7 @@ pub fn parse(text: Str) -> Design {
 
   for index, line in text.trim_prefix("\u{feff}").lines() {
     (content, _comment) = line.cut_text("//")
-    draft.read(content.trim(), index + 1) catch e {
+    draft.read(content.trim_end(), index + 1) catch e {
       fail Mistake { line_number: index + 1, message: e.message }
     }
   }
@@ -56,7 +57,10 @@ pub fn parse(text: Str) -> Design {
 }
 
 fn Draft.read(edit self, line: Str, line_number: Int) {
-  if line.starts_with("#") or line.starts_with(".") { return @add_icon_row(line) }
+  row = line.trim_start()
+  if row.starts_with("#") or row.starts_with(".") {
+    return @add_icon_row(line.trim_suffix(row), row)
+  }
 
   words = line.words().list()
   keyword = words.first() else return
@@ -84,7 +88,7 @@ fn Draft.read(edit self, line: Str, line_number: Int) {
   }
 }
 
-fn Draft.add_icon_row(edit self, row: Str) {
+fn Draft.add_icon_row(edit self, indent: Str, row: Str) {
   if not @is_in_icon {
     fail BadLine {
       message: "a row of pixels has to follow an icon line, and a comment starts with //",
@@ -94,6 +98,11 @@ fn Draft.add_icon_row(edit self, row: Str) {
   if not row.bytes.all(byte => byte is '#' | '.') { fail expected("only # and . in an icon's row") }
   :icon(rows) =
     edit @placed[@placed.size - 1].element.shape else panic("the last element is an icon")
+  if rows.is_empty() { @icon_indent = indent }
+  if indent != @icon_indent {
+    fail BadLine { message: "an icon's rows have to line up, so write . for an unlit pixel" }
+  }
+
   rows.push(row)
 }
 
