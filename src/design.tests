@@ -138,3 +138,8 @@ test "an icon lights what its rows show in the file, and is refused if they don'
     expect parse(text) fails Mistake { .. }
   }
 }
+
+test "a time with a digit missing, or with a sign, is refused" {
+  expect mistake_in("screen 9\nicon at 4,4 during {each("06:4", "+6:45", "06:-0")}-07:15\n#")
+    == "line 2: expected a time such as 07:30"
+}
