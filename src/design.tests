@@ -143,3 +143,24 @@ test "a time with a digit missing, or with a sign, is refused" {
   expect mistake_in("screen 9\nicon at 4,4 during {each("06:4", "+6:45", "06:-0")}-07:15\n#")
     == "line 2: expected a time such as 07:30"
 }
+
+test "a time is read only as a clock writes it, with or without the hour's leading 0" {
+  var written = Map<Text, TimeOfDay>()
+  for time in 0..1440 {
+    written[clock.format(time)] = time
+    written[clock.format(time).trim_prefix("0")] = time
+  }
+
+  var numbers: List<Text> = ["", "+7", "-0", "007", "+07", "1_0", "0x7"]
+  for number in 0..=60 { numbers.extend(["{number}", number.zero_pad(2)]) }
+  for hour in numbers {
+    for minute in numbers {
+      word = "{hour}:{minute}"
+      if written.get(word) is some(time) {
+        expect parse_time(word) == time
+      } else {
+        expect parse_time(word) fails BadLine { .. }
+      }
+    }
+  }
+}
