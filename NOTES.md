@@ -23,7 +23,8 @@
 - The face is the same every day. A pattern carries on through midnight without restarting.
 - A pixel is on the screen if its center is inside the circle. A design that lights one outside it,
   before any shift, is refused with its line and the time.
-- `during` includes its first time but not its second, and may run past midnight.
+- `during` includes its first time but not its second, and may run past midnight. An hour may have
+  one digit, but the minutes need two.
 - Steps and jumps pause the run, and going back takes away the wear of the minutes undone.
 - `w` and `n` stay within the current day. After the day's last crowded stretch, or at the end of the
   run, `n` goes back to the day's first. It does nothing if too much is never lit.

@@ -221,7 +221,11 @@ fn parse_window(word: Str) -> Window {
 }
 
 fn parse_time(word: Str) -> TimeOfDay {
-  (hour, some(minute)) = word.cut(':') else fail expected("a time such as 07:30")
+  form = "a time such as 07:30"
+  (hour, some(minute)) = word.cut(':') else fail expected(form)
+  has_only_digits =
+    hour.bytes.all(byte => byte.is_digit()) and minute.bytes.all(byte => byte.is_digit())
+  if not (has_only_digits and hour.size <= 2 and minute.size == 2) { fail expected(form) }
   parse_number(hour, 0, 23, "an hour") * 60 + parse_number(minute, 0, 59, "a minute")
 }
 
