@@ -1,5 +1,6 @@
 // Types into the built program, PROGRAM, on a terminal of its own, and checks what it draws.
 import exec
+import file_details
 import io
 import net
 import settings
@@ -38,6 +39,12 @@ fn main() {
   wait_for(terminal, edit screen, "sway       rejected")
   terminal.add("e".bytes)
   wait_for(terminal, edit screen, "4,2      10,080")
+
+  // Reading a pipe would wait for a writer, and no key would work meanwhile.
+  io.remove("my.face")
+  file_details.make_pipe("my.face", 0x180)
+  terminal.add("r".bytes)
+  wait_for(terminal, edit screen, "only a plain file can be reloaded")
   terminal.add("q".bytes)
 
   // Read to the end, since it can't end while the terminal's buffer is full.
