@@ -1,4 +1,5 @@
 // What the terminal shows, and what each key does.
+import io
 import extra/term_ui as ui
 import extra/tui { Style }
 import ./app { App }
@@ -28,6 +29,13 @@ const keys = [
 
 // This runs again after every key or timer, so it changes the state only inside a handler.
 pub fn show(edit app: App, path: Path) {
+  // Reading a pipe or a device can wait for ever, and then no key would work, not even Ctrl-C.
+  claim before io.read_text(file, _) {
+    last io.stat(file) returned some(found) and found.kind == :file
+  }
+
+  claim never uses files except [io.stat, io.read_text]
+
   clock_line(app)
   panes.show(app)
   timeline.show(app)
