@@ -30,6 +30,7 @@
   run, `n` goes back to the day's first. It does nothing if too much is never lit.
 - A reload keeps the minute, the speed, the pause and the watched pattern. If that pattern's name is
   gone, it shows `still`.
+- A design can come through a pipe at the start, but only a plain file can be reloaded.
 - Pattern names can't repeat, and the built-in ones can't be redefined.
 - Heat colors are scaled to the whole run, and are the same under every pattern.
 - Hottest pixels that tie are listed in reading order.

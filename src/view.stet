@@ -73,13 +73,13 @@ fn help_dialog(edit app: App) {
 
 fn reload(edit app: App, path: Path) {
   // A file that can't be loaded changes nothing but the notice that says so.
-  claim if design_file.load failed _ {
+  claim if design_file.load_again failed _ {
     app.notice is some(:not_reloaded(_)) and app.is_same_run(old app)
   }
 
-  claim if last design_file.load returned loaded { app.shows(loaded) }
+  claim if last design_file.load_again returned loaded { app.shows(loaded) }
 
-  edited = design_file.load(path) catch e {
+  edited = design_file.load_again(path) catch e {
     app.notice = :not_reloaded(e.message)
     return
   }

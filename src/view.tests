@@ -2,7 +2,7 @@ import system { FakeDisk }
 import ./design
 import ./heat
 
-with Fs, Disk = FakeDisk.new()
+with Fs, Disk, FileInfo = FakeDisk.new()
 
 const clock_face = """
   screen 29
