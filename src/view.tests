@@ -433,3 +433,22 @@ test "the chart's marker is at the time that the clock shows" (minute: RunMinute
   column = chart.find('┃') else panic("no marker")
   expect column * 1440 / chart.size <= time <= (column + 1) * 1440 / chart.size
 }
+
+test "a screen of 16 pixels shows its shift in 80 by 24" {
+  var preview = Preview.new("screen 16\nicon at 8,8\n#")
+  expect preview.press("{right}{down}").contains("Face, shifted 1,0")
+}
+
+test "patterns whose names begin alike can be told apart" {
+  names = ["diagonal-slow", "diagonal-fast"]
+  var preview =
+    Preview.new("screen 9\n{names.map(name => "pattern {name} every 1: 0,0").join("\n")}")
+  shown = preview.press(down.repeat(5))
+  expect shown.contains("  diagonal-slow ") and shown.contains("▸ diagonal-fast ")
+}
+
+test "a year of crowded minutes fits in 80 columns" {
+  var preview = Preview.new("screen 1")
+  preview.app = App.new(design.parse("screen 1\nicon at 0,0\n#"), 365)
+  expect preview.press("e").contains("525,600 so far")
+}
