@@ -1,6 +1,7 @@
 import system { FakeDisk }
 import ./design
 import ./heat
+import ./screen { Diameter }
 
 with Fs, Disk, FileInfo = FakeDisk.new()
 
@@ -451,4 +452,26 @@ test "a year of crowded minutes fits in 80 columns" {
   var preview = Preview.new("screen 1")
   preview.app = App.new(design.parse("screen 1\nicon at 0,0\n#"), 365)
   expect preview.press("e").contains("525,600 so far")
+}
+
+type NameSize = Int where 1 <= it <= 18
+type Spare = Int where 0 <= it <= 40
+
+test "nothing is cut off in 80 by 24 or more" (
+  diameter: Diameter,
+  name_size: NameSize,
+  spare_columns: Spare,
+  spare_rows: Spare,
+) {
+  text = """
+    screen {diameter}
+    limit 0%
+    icon at {diameter / 2},{diameter / 2}
+      #
+    pattern {"a".repeat(name_size)} every 1: {-(diameter / 3)},{-(diameter / 3)} 0,0
+    pattern {"b".repeat(name_size)} every 1: -63,-63
+    """
+  size = (80 + spare_columns, 24 + spare_rows)
+  var preview = Preview { app: App.new(design.parse(text), 365), session: ui.Session.new(size) }
+  for key in ["", "e", down, down, down, down, down] { expect not preview.press(key).contains("…") }
 }
