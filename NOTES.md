@@ -39,5 +39,7 @@
   over the limit.
 - The pictures grow with the terminal. If they don't fit, it says how much room they need, and the
   numbers carry on.
+- In 80 by 24, a pattern's name can have 18 letters, and a wider terminal shows more. In a smaller
+  one, text that doesn't fit ends in `…`.
 - The program exits with 1 if it can't load the design or use the terminal, with 2 for a wrong command
   line, and with 130 after Ctrl-C.

@@ -19,24 +19,33 @@ const sidebar_columns = 18
 const hottest_listed = 6
 const legend_percents = [100, 50, 25, 10, 1]
 
+// This holds a title with any shift, so the panes don't move while the face does.
+const min_pane_columns = 21
+
+// The columns that a pane may take, and the largest zoom at which its picture fits.
+type Room { columns: Int, zoom: Int }
+
 pub fn show(app: App) {
   face = app.comparison.face.value
   ui.with_size((columns, rows) => ui.row(height: :fill, gap: gap, () => {
+    pane_columns = (columns - sidebar_columns - 2 * gap) / 2
+
     // Each picture has a title above it.
-    zoom = min((columns - sidebar_columns - 2 * gap) / 2, 2 * (rows - 1)) / face.screen.diameter
+    zoom = min(pane_columns, 2 * (rows - 1)) / face.screen.diameter
+    room = Room { columns: pane_columns, zoom }
     match app.trial() {
       :running(wear) => {
         if zoom < 1 {
           ask_for_room(face, columns, rows)
         } else {
-          face_pane(app, wear, zoom)
-          heat_pane(wear, app.total_minutes(), zoom)
+          face_pane(app, wear, room)
+          heat_pane(wear, app.total_minutes(), room)
         }
 
         sidebar(wear, app.total_minutes())
       }
       :rejected(pattern, reason) => {
-        if zoom >= 1 { rejection_pane(face, reason, zoom) }
+        if zoom >= 1 { rejection_pane(face, reason, room) }
         explain_rejection(pattern.name, reason, has_picture: zoom >= 1)
       }
     }
@@ -55,36 +64,44 @@ fn ask_for_room(face: Face, columns: Size, rows: Size) {
   ui.text("The pictures need {amounts.join(" and ")}.", width: :fill)
 }
 
-fn pane(title: Str, face: Face, zoom: Int, ink_of: fn(Point) -> Ink) {
-  (columns, _) = picture.size(face.screen, zoom)
-  ui.column(width: :fixed(columns), () => {
+fn pane(title: Str, face: Face, room: Room, ink_of: fn(Point) -> Ink) {
+  (picture_columns, _) = picture.size(face.screen, room.zoom)
+  wanted = max(picture_columns, max(tui.display_width(title), min_pane_columns))
+  ui.column(width: :fixed(min(wanted, room.columns)), () => {
     ui.label(title, style: heading, align: :center)
-    ui.canvas((edit frame) => picture.draw(edit frame, face.screen, zoom, ink_of))
+    ui.row(() => {
+      ui.spacer()
+      ui.canvas(
+        width: :fixed(picture_columns),
+        (edit frame) => picture.draw(edit frame, face.screen, room.zoom, ink_of),
+      )
+      ui.spacer()
+    })
   })
 }
 
-fn face_pane(app: App, wear: Wear, zoom: Int) {
+fn face_pane(app: App, wear: Wear, room: Room) {
   shift = wear.pattern.shift_at(app.elapsed())
   shifted = Set.of(wear.face.frames[app.time_of_day()].map(pixel => pixel.plus(shift)))
-  pane("Face, shifted {shift}", wear.face.value, zoom, pixel => if shifted.has(pixel) {
+  pane("Face, shifted {shift}", wear.face.value, room, pixel => if shifted.has(pixel) {
     lit
   } else {
     picture.unlit
   })
 }
 
-fn heat_pane(wear: Wear, total_minutes: Size, zoom: Int) {
+fn heat_pane(wear: Wear, total_minutes: Size, room: Room) {
   pane(
     "Wear: {wear.pattern.name}",
     wear.face.value,
-    zoom,
+    room,
     pixel => heat.ink(wear.minutes_at(pixel), total_minutes),
   )
 }
 
 // Shows the face unshifted, since the pixels to look at would otherwise be out of sight.
-fn rejection_pane(face: Face, reason: Rejection, zoom: Int) {
-  pane("Face at {clock.format(reason.time)}", face, zoom, pixel => {
+fn rejection_pane(face: Face, reason: Rejection, room: Room) {
+  pane("Face at {clock.format(reason.time)}", face, room, pixel => {
     if not face.frames[reason.time].has(pixel) { return picture.unlit }
     if face.screen.has(pixel.plus(reason.shift)) { lit } else { pushed_off }
   })

@@ -7,38 +7,49 @@ import ./pattern { Rejection }
 import ./wear { Wear }
 
 const max_rows = 5
-const bar_columns = 16
+const min_name_columns = 12
+const min_bar_columns = 8
+const max_bar_columns = 16
+
+// What a row needs beside its name and its bar, including the scroll bar.
+const figure_columns = 52
 
 pub fn show(edit app: App) {
+  rows = min(app.comparison.trials.size, max_rows)
+  ui.with_size(height: :fixed(rows), (columns, _) => show_rows(edit app, columns))
+}
+
+fn show_rows(edit app: App, columns: Size) {
   trials = app.comparison.trials
   :running(still) = trials[0] else panic("a face that stays still always fits")
   still_peak = still.peak()
-  selected = ui.list(
-    "patterns",
-    trials.size,
-    app.selected,
-    height: :fixed(min(trials.size, max_rows)),
-    index => {
-      ui.row(gap: 1, () => {
-        ui.label(
-          "{if index == app.selected { "▸" } else { " " }} {trials[index].pattern().name}",
-          width: :fixed(12),
-        )
-        result(trials[index], still_peak)
-      })
-    },
-  )
+
+  // The bars give up some of their room to long names.
+  room = columns - figure_columns
+  longest = trials.map(trial => tui.display_width("▸ {trial.pattern().name}")).max()
+    else panic("the still pattern is there")
+  name_columns = max(min(longest, room - min_bar_columns), min_name_columns)
+  bar_columns = (room - name_columns).clamp(min_bar_columns, max_bar_columns)
+
+  selected = ui.list("patterns", trials.size, app.selected, index => ui.row(gap: 1, () => {
+    ui.label(
+      "{if index == app.selected { "▸" } else { " " }} {trials[index].pattern().name}",
+      width: :fixed(name_columns),
+    )
+    result(trials[index], still_peak, bar_columns)
+  }))
+
   app.select(selected)
 }
 
-fn result(trial: Trial, still_peak: Int) {
+fn result(trial: Trial, still_peak: Int, bar_columns: Size) {
   match trial {
-    :running(wear) => ui.label(summary(wear, still_peak))
+    :running(wear) => ui.label(summary(wear, still_peak, bar_columns))
     :rejected(_, reason) => ui.label("rejected: {explain(reason)}", style: Style { color: :red })
   }
 }
 
-fn summary(wear: Wear, still_peak: Int) -> Text {
+fn summary(wear: Wear, still_peak: Int, bar_columns: Size) -> Text {
   peak = wear.peak()
   if peak == 0 { return "no wear yet" }
 

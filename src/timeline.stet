@@ -24,7 +24,7 @@ pub fn show(app: App) {
     ui.label("Worst {clock.format(crowding.worst())}, {share(crowding, crowding.worst())} ")
     each_day = crowding.minutes_within(minutes_per_day).with_commas()
     so_far = crowding.minutes_within(app.elapsed()).with_commas()
-    ui.label("Over {crowding.limit}%: {each_day} min a day, {so_far} so far")
+    ui.label("Over {crowding.limit}%: {each_day} min/day, {so_far} so far")
   })
 
   ui.row(gap: 1, () => {

@@ -21,11 +21,11 @@ test "the figures are for the minute on the face, and count the days before it" 
     (365 * 1440, "8.4%", 365),
   )
   expect figures(flash_at(600), minute)
-    == "Lit {lit} Worst 10:00, 100.0% Over 15%: 1 min a day, {so_far} so far"
+    == "Lit {lit} Worst 10:00, 100.0% Over 15%: 1 min/day, {so_far} so far"
 }
 
 expect figures("screen 4\nlimit 25%\nicon at 0,1\n###", 9)
-  == "Lit 25.0% Worst 00:00, 25.0% Over 25%: 0 min a day, 0 so far"
+  == "Lit 25.0% Worst 00:00, 25.0% Over 25%: 0 min/day, 0 so far"
 
 // Returns each column's character, and whether it's red.
 fn charted(crowding: Crowding, now: TimeOfDay, columns: Size) -> List<(Char, Bool)> {

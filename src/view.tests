@@ -163,7 +163,7 @@ test "w jumps to the day's worst minute, forward or back, with the wear at that 
   var preview = Preview.new(busy_face)
   shown = preview.press("w")
   expect shown.contains("Day 1 of 2, 18:07      paused") and shown.contains("1,2       1,087")
-  expect shown.contains("Lit 23.9% TOO MUCH  Worst 18:07, 23.9%  Over 10%: 31 min a day, 30 so far")
+  expect shown.contains("Lit 23.9% TOO MUCH  Worst 18:07, 23.9%  Over 10%: 31 min/day, 30 so far")
   expect preview.press(right).contains("Lit 9.6%            Worst")
 
   later = preview.press("ew")
