@@ -475,3 +475,8 @@ test "nothing is cut off in 80 by 24 or more" (
   var preview = Preview { app: App.new(design.parse(text), 365), session: ui.Session.new(size) }
   for key in ["", "e", down, down, down, down, down] { expect not preview.press(key).contains("…") }
 }
+
+test "a rejection's picture says what room it lacks too" {
+  shown = Preview.new("screen 29\nicon at 28,14\n#", (79, 24)).press(down)
+  expect shown.contains("Rejected: sway") and shown.contains("need 1 more column.")
+}
