@@ -174,3 +174,37 @@ test "a rejection names its time, its pixel and where that would go" {
   expect frame.contains("Pixel 4,6 is lit at 07:30, and the shift -3,2")
   expect frame.contains("it to 1,8, outside")
 }
+
+type Columns = Int where 60 <= it <= 160
+type Rows = Int where 3 <= it <= 40
+
+fn text_on(app: App, size: (Int, Int)) -> Text {
+  var session = ui.Session.new(size)
+  session.render((edit provider) => with ui.View = edit provider { show(app) }).text()
+}
+
+fn is_pictured(app: App, size: (Int, Int)) -> Bool { text_on(app, size).contains("Face") }
+
+// Returns the number in "3 more rows", or 0 if none are asked for. The request wraps within the
+// terminal's left part, so this ignores the text beside it.
+fn asked_for(shown: Str, noun: Str) -> Int {
+  words = shown.lines().flat_map(line => line.cut_text("  ").0.words().list())
+  at = words.find_where(word => word.starts_with(noun)) else return 0
+  words[at - 2].to_int() else panic("no number before {noun}")
+}
+
+test "any pattern is pictured, or asks for exactly the room that its pictures lack" (
+  diameter: screen.Diameter,
+  columns: Columns,
+  rows: Rows,
+) {
+  middle = diameter / 2
+  text = "screen {diameter}\nicon at {middle},{middle}\n#\npattern far every 1: 63,63"
+  var app = App.new(design.parse(text), 1)
+  app.select(each(0, 4))
+  shown = text_on(app, (columns, rows))
+  (wide, tall) = (columns + asked_for(shown, "column"), rows + asked_for(shown, "row"))
+  expect is_pictured(app, (wide, tall))
+  if wide > columns { expect not is_pictured(app, (wide - 1, tall)) }
+  if tall > rows { expect not is_pictured(app, (wide, tall - 1)) }
+}
