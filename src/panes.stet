@@ -45,7 +45,12 @@ pub fn show(app: App) {
         sidebar(wear, app.total_minutes())
       }
       :rejected(pattern, reason) => {
-        if zoom >= 1 { rejection_pane(face, reason, room) }
+        if zoom < 1 {
+          ask_for_room(face, columns, rows)
+        } else {
+          rejection_pane(face, reason, room)
+        }
+
         explain_rejection(pattern.name, reason, has_picture: zoom >= 1)
       }
     }
