@@ -80,6 +80,8 @@ Too much lit:
 Playing and reloading:
 - Each beat of the timer runs the speed's number of minutes, or none during a pause. A step or a jump
   pauses at the minute that was asked for. Neither leaves the run.
+- Changing the speed or the watched pattern changes nothing else. Pausing or playing keeps the minute,
+  except that a finished run starts again. No beat, pause, step or jump changes the design.
 - After a reload, the limit, the patterns and all the wear are the new design's, up to the same minute.
   The speed and the pause are kept, and so is the watched pattern if its name is still there.
 - If the file can't be loaded, a reload changes nothing but the notice that says so.

@@ -55,6 +55,18 @@ pub spec fn App.is_same_run(self, other: App) -> Bool {
   identical(self, App { ..other, notice: @notice })
 }
 
+// The face, the limit, the patterns and the run's length are the same, though the minute may not
+// be.
+pub spec fn App.has_setup_of(self, other: App) -> Bool {
+  identical(@comparison.face, other.comparison.face)
+    and @crowding.limit == other.crowding.limit
+    and @days == other.days
+    and @comparison.trials.size == other.comparison.trials.size
+    and every index, trial in @comparison.trials {
+      trial.pattern() == other.comparison.trials[index].pattern()
+    }
+}
+
 // The minutes that have been counted. The face shows the one after them.
 pub fn App.elapsed(self) -> Size { @comparison.elapsed }
 
@@ -90,11 +102,13 @@ pub fn App.trial(self) -> read Trial { @comparison.trials[@selected] }
 
 pub fn App.select(edit self, index: Size) {
   require index < @comparison.trials.size
+  claim identical(self, App { ..old self, selected: index })
 
   @selected = index
 }
 
 pub fn App.beat(edit self) {
+  claim @has_setup_of(old self) and @speed == old @speed
   claim @elapsed()
     == if old @is_paused {
       (old self).elapsed()
@@ -109,17 +123,28 @@ pub fn App.beat(edit self) {
 
 // At the end of the run, this plays it again.
 pub fn App.toggle_pause(edit self) {
+  claim @has_setup_of(old self) and @is_playing() != (old self).is_playing()
+  claim @elapsed() == if (old self).is_finished() { 0 } else { (old self).elapsed() }
+
   @is_paused = @is_playing()
   if @is_finished() { @comparison.seek(0) }
 }
 
-pub fn App.speed_up(edit self) { @speed = Speed.all.get(Int(@speed) + 1) else @speed }
+pub fn App.speed_up(edit self) {
+  claim identical(self, App { ..old self, speed: @speed })
 
-pub fn App.slow_down(edit self) { @speed = Speed.all.get(Int(@speed) - 1) else @speed }
+  @speed = Speed.all.get(Int(@speed) + 1) else @speed
+}
+
+pub fn App.slow_down(edit self) {
+  claim identical(self, App { ..old self, speed: @speed })
+
+  @speed = Speed.all.get(Int(@speed) - 1) else @speed
+}
 
 // Pauses at this minute of the run. There's nothing before the start or after the end to go to.
 pub fn App.jump_to(edit self, minute: Int) {
-  claim @is_paused
+  claim @is_paused and @has_setup_of(old self)
   claim @elapsed()
     == if 0 <= minute <= @days * minutes_per_day { minute } else { (old self).elapsed() }
 
@@ -129,6 +154,7 @@ pub fn App.jump_to(edit self, minute: Int) {
 
 // Every day has the same worst minute, so this stays within the current one.
 pub fn App.jump_to_worst(edit self) {
+  claim @has_setup_of(old self)
   claim @is_paused and @elapsed() == (old self).day() * minutes_per_day + @crowding.worst()
   claim every frame in @comparison.face.frames {
     frame.size <= @comparison.face.frames[@time_of_day()].size
@@ -139,6 +165,7 @@ pub fn App.jump_to_worst(edit self) {
 
 // After the day's last crowded stretch, this goes back to its first.
 pub fn App.jump_to_next_crowded(edit self) {
+  claim @has_setup_of(old self)
   claim if every time in 0..minutes_per_day { not @crowding.is_crowded(time) } {
     identical(self, old self)
   } else {
