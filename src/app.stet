@@ -191,16 +191,25 @@ pub fn App.jump_to_next_crowded(edit self) {
   }
 }
 
+// This design has run to the same minute as `before`, and is playing in the same way.
+pub spec fn App.is_reload_of(self, before: App, design: Design) -> Bool {
+  watched = before.trial().pattern().name
+  @shows(design)
+    and @elapsed() == before.elapsed()
+    and @days == before.days
+    and @speed == before.speed
+    and @is_paused == before.is_paused
+    and if design.patterns.any(pattern => pattern.name == watched) {
+      @trial().pattern().name == watched
+    } else {
+      @selected == 0
+    }
+}
+
 // Starts afresh with an edited design, and runs it to the same minute. The pattern that was being
 // watched is found again by its name.
 pub fn App.reload(edit self, design: Design) {
-  claim @shows(design) and @elapsed() == (old self).elapsed()
-  claim @days == old @days and @speed == old @speed and @is_paused == old @is_paused
-  claim if design.patterns.any(pattern => pattern.name == (old self).trial().pattern().name) {
-    @trial().pattern().name == (old self).trial().pattern().name
-  } else {
-    @selected == 0
-  }
+  claim @is_reload_of(old self, design)
 
   watched = design.patterns.find_where(pattern => pattern.name == @trial().pattern().name)
   var fresh = App.new(design, @days)

@@ -72,12 +72,14 @@ fn help_dialog(edit app: App) {
 }
 
 fn reload(edit app: App, path: Path) {
+  claim design_file.load_again(path) called
+
   // A file that can't be loaded changes nothing but the notice that says so.
   claim if design_file.load_again failed _ {
     app.notice is some(:not_reloaded(_)) and app.is_same_run(old app)
   }
 
-  claim if last design_file.load_again returned loaded { app.shows(loaded) }
+  claim if last design_file.load_again returned loaded { app.is_reload_of(old app, loaded) }
 
   edited = design_file.load_again(path) catch e {
     app.notice = :not_reloaded(e.message)
