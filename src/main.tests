@@ -63,3 +63,14 @@ test "--days sets the length of the run" {
   Env.arguments = ["my.face", "--days", each("0", "366")]
   expect main() == 2
 }
+
+const examples = embed "../examples/"
+
+// With no terminal, main stops once it has loaded the design and judged its patterns. A thorough
+// run also damages these files, to look for a panic.
+test "the examples load" {
+  (_, contents) = examples[each(0..examples.size)]
+  Fs.files["my.face"] = copy contents
+  Terminal.attached = false
+  expect main() == 1 and Log.lines.any(line => line.contains("can't use the terminal"))
+}
