@@ -3,11 +3,21 @@
 ## Open questions about the spec
 - **Is a pattern tied to the clock?** Taken as no, since a real watch starts its pattern whenever
   it's switched on. So a pattern is rejected if any of its shifts would push off a pixel that's lit
-  at any time of day, even if the two never meet in the preview's own run.
+  at any time of day, even if the two never meet in the preview's own run. The alternative is to
+  reject it only if they do meet.
+- **When does a pattern start, for its wear?** At midnight, though a real one may start at any time,
+  and that can change the verdict. For a dot that's lit from 00:00 to 12:00, `every 360: 0,0 0,0 1,0
+  1,0` ties with `still`, and the same pattern begun six hours earlier is 50% cooler. The alternative
+  is to show each pattern's worst start.
 - **What is the worst minute?** Taken as the one with the most pixels lit, and the earliest of a tie.
 - **How much is too much?** More than the design's `limit`, a share of the pixels on the round
   screen. It's 15% unless the design says otherwise.
 - **How small is a small grid?** Up to 64 pixels across, which a large terminal can still show twice.
+- **Should a design's size be limited in other ways?** Taken as no. So the file is read whole, even if
+  it never ends, and patterns can be as many and as long as they like. With the largest screen nearly
+  all lit, the program needs about 600 MB to reload. There, `e` or `r` at the end of 365 days holds up
+  the keys for about 7 seconds for each pattern that doesn't come round with the clock in that time.
+- **Is a blank line in an icon an unlit row?** Taken as no. It's skipped, so the rows below it move up.
 
 ## Rules that must always hold
 1. Each pixel's lit minutes are the same at every playback speed, and after any pause, step or jump.
@@ -37,8 +47,9 @@
 - The share of the screen that's lit is rounded up, and a pattern's percentages are rounded down.
 - The chart's bars go from the day's least lit to its most. A column is red if any of its minutes is
   over the limit.
+- At the end of the run, the face and its share are midnight's, and the chart's marker is at 24:00.
 - The pictures grow with the terminal. If they don't fit, it says how much room they need, and the
-  numbers carry on.
+  numbers carry on. A terminal of under 10 rows may have no room to say so.
 - In 80 by 24, a pattern's name can have 18 letters, and a wider terminal shows more. In a smaller
   one, text that doesn't fit ends in `…`.
 - The program exits with 1 if it can't load the design or use the terminal, with 2 for a wrong command

@@ -85,20 +85,25 @@ Playing and reloading:
 - After a reload, the limit, the patterns and all the wear are the new design's, up to the same minute.
   The speed and the pause are kept, and so is the watched pattern if its name is still there.
 - If the file can't be loaded, a reload changes nothing but the notice that says so.
+- A reload reads the file only after finding that it's a plain one, and not a pipe or a device.
 
 ## What's only tested
 
 The proofs begin after a design has been read, and end before anything is drawn.
 
 - **Reading a design,** including which files count as broken, and **which pixels an element covers,**
-  have fixed cases. Hands also get generated lengths.
+  have fixed cases. Hands also get generated lengths, icons generated rows, and every time of day is
+  read.
 - **Which key does what** is compared with a model, on generated runs of keys, beats and edits to the
   file. How often the timer beats has fixed cases.
 - **The face, the heat map and a rejection's picture** are read back from the terminal, and each pixel
   is compared with a model of one design, at chosen minutes and two zooms. So are the six hottest
   pixels that are listed.
 - **The chart** is checked column by column for one crowded minute, at generated times and widths. The
-  figures, the patterns' rows and the heat colors have fixed cases.
+  marker is compared with the clock. The figures, the patterns' rows and the heat colors have fixed
+  cases.
+- **The layout** is checked at generated sizes: that nothing is cut off in 80 by 24 or more, and that
+  the room it asks for is exactly what the pictures need.
 - **The built program** is run on a real terminal, once with the largest screen for the most days.
 
 The program isn't proved free of panics. Indexes, overflow and `require` lines are checked at run
