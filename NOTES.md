@@ -1,48 +1,54 @@
 # Notes
 
 ## Open questions about the spec
-- **Is a pattern tied to the clock?** Taken as no, since a real watch starts its pattern whenever
-  it's switched on. So a pattern is rejected if any of its shifts would push off a pixel that's lit
-  at any time of day, even if the two never meet in the preview's own run. The alternative is to
-  reject it only if they do meet.
-- **When does a pattern start, for its wear?** At midnight, though a real one may start at any time,
-  and that can change the verdict. For a dot that's lit from 00:00 to 12:00, `every 360: 0,0 0,0 1,0
-  1,0` ties with `still`, and the same pattern begun six hours earlier is 50% cooler. The alternative
-  is to show each pattern's worst start.
-- **What is the worst minute?** Taken as the one with the most pixels lit, and the earliest of a tie.
-- **How much is too much?** More than the design's `limit`, a share of the pixels on the round
-  screen. It's 15% unless the design says otherwise.
-- **How small is a small grid?** Up to 64 pixels across, which a large terminal can still show twice.
-- **Should a design's size be limited in other ways?** Taken as no. So the file is read whole, even if
-  it never ends, and patterns can be as many and as long as they like. With the largest screen nearly
-  all lit, the program needs about 600 MB to reload. There, `e` or `r` at the end of 365 days holds up
-  the keys for about 7 seconds for each pattern that doesn't come round with the clock in that time.
-- **Is a blank line in an icon an unlit row?** Taken as no. It's skipped, so the rows below it move up.
+None.
 
 ## Rules that must always hold
-1. Each pixel's lit minutes are the same at every playback speed, and after any pause, step or jump.
-2. A pattern that pushes a lit pixel outside the round screen is rejected, and never runs.
-3. A pixel under several elements wears by one minute each minute, like any other lit pixel.
-4. Patterns are compared fairly: over the same minutes, and with no lit pixel lost or added.
-5. No minute has more pixels lit than the one that's called the worst.
+1. A pixel's wear is exactly the sum of its brightness over the minutes so far, at every speed and
+   after any pause, step, jump, reload or change of view. Nothing is rounded on the way.
+2. A pattern that pushes a lit pixel outside the round screen is rejected, and never runs. However dim
+   a pixel is, it's lit, so brightness never changes what's rejected or refused.
+3. Overlapping elements wear a pixel only as much as the brightest of them.
+4. Patterns are compared fairly: over the same minutes, and with no wear lost or added.
+5. No minute has a higher share lit than the one that's called the worst. The share is the sum of the
+   pixels' brightnesses, out of the round screen at full brightness.
 6. A reload never mixes the old design's wear with the new one's, and a broken file changes nothing.
+7. Making anything dimmer never adds to any pixel's wear, under any pattern.
+8. The undimmed view has the pictures, figures and jumps of the same design with no `brightness` and
+   no `dim`.
 
 ## Other rules that a user would notice
 - A run starts at midnight, playing at an hour a second, and stops at its end. Space then replays it.
 - The counts cover the minutes before the one on the face, so they're all 0 at the start.
-- The face is the same every day. A pattern carries on through midnight without restarting.
+- The face is the same every day. A pattern starts with the run, at midnight, and carries on through
+  later midnights without restarting.
+- A real watch starts its pattern at any time. So a pattern is rejected if any of its shifts would push
+  off a pixel that's lit at any time of day, even if the two never meet in the preview's own run.
+- Only the screen's size is limited. The file is read whole, even if it never ends, and patterns can be
+  as many and as long as they like. With the largest screen nearly all lit, the program needs about
+  600 MB to reload. There, `e`, `r` or `b` at the end of 365 days holds up the keys for about 7 seconds
+  for each pattern that doesn't come round with the clock in that time.
+- The percentage after `brightness` or `dim to` is digits alone, with no sign.
 - A pixel is on the screen if its center is inside the circle. A design that lights one outside it,
   before any shift, is refused with its line and the time.
 - `during` includes its first time but not its second, and may run past midnight. An hour may have
   one digit, but the minutes need two.
 - Steps and jumps pause the run, and going back takes away the wear of the minutes undone.
+- Of the minutes that tie for the highest share, the earliest is the worst.
 - `w` and `n` stay within the current day. After the day's last crowded stretch, or at the end of the
   run, `n` goes back to the day's first. It does nothing if too much is never lit.
-- A reload keeps the minute, the speed, the pause and the watched pattern. If that pattern's name is
-  gone, it shows `still`.
+- A reload keeps the minute, the speed, the pause, the view and the watched pattern. If that pattern's
+  name is gone, it shows `still`.
+- A run opens dimmed. `b` keeps the minute, the speed, the pause and the watched pattern, and the top
+  line says "undimmed" for as long as that view is on.
 - A design can come through a pipe at the start, but only a plain file can be reloaded.
 - Pattern names can't repeat, and the built-in ones can't be redefined.
-- Heat colors are scaled to the whole run, and are the same under every pattern.
+- On the face, and in a rejection's picture, a brighter pixel never looks darker, and the dimmest can be
+  told from an unlit one. Only full brightness is white.
+- Heat colors are scaled to the whole run at full brightness, and are the same under every pattern and
+  in both views. Any wear at all shows. The legend has the colors of the whole minutes that it lists.
+- Wear is shown in whole minutes, rounded down, and is never labeled as time lit. Order, ties, colors
+  and percentages come from the exact amounts.
 - Hottest pixels that tie are listed in reading order.
 - The share of the screen that's lit is rounded up, and a pattern's percentages are rounded down.
 - The chart's bars go from the day's least lit to its most. A column is red if any of its minutes is
