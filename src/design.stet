@@ -1,4 +1,5 @@
 // Reads a design file. README.md describes the format.
+import ./brightness { Level }
 import ./clock { TimeOfDay, Window }
 import ./crowding { Percent }
 import ./element { Coordinate, Element, Field, Hand, Length, Shape }
@@ -152,10 +153,27 @@ fn parse_limit(words: [Str]) -> Percent {
 
 fn parse_element(words: [Str]) -> Element {
   if words.size > 2 and words.last_items(2) is ["during", window] {
-    return Element { ..parse_shape(words[..words.size - 2]), during: parse_window(window) }
+    return Element { ..parse_lit_shape(words[..words.size - 2]), during: parse_window(window) }
+  }
+
+  parse_lit_shape(words)
+}
+
+fn parse_lit_shape(words: [Str]) -> Element {
+  if words.size > 2 and words.last_items(2) is ["brightness", level] {
+    return Element { ..parse_shape(words[..words.size - 2]), brightness: parse_level(level) }
   }
 
   parse_shape(words)
+}
+
+// A sign is refused, since +20% could be meant as a fifth brighter.
+fn parse_level(word: Str) -> Level {
+  if word.strip_suffix("%")?.parse_digits(10) is some(number) and Level.of(number) is some(level) {
+    return level
+  }
+
+  fail expected("a whole percentage from 1% to 100%")
 }
 
 fn parse_shape(words: [Str]) -> Element {
@@ -165,14 +183,16 @@ fn parse_shape(words: [Str]) -> Element {
       place,
       :digits(parse_fields(format), parse_number(scale, 1, max_diameter, "a scale")),
     )
-    ["digits", ..] => fail expected("`digits HH:MM at X,Y [scale N] [during HH:MM-HH:MM]`")
+    ["digits", ..] =>
+      fail expected("`digits HH:MM at X,Y [scale N] [brightness N%] [during HH:MM-HH:MM]`")
     ["hand", name, "at", place, "length", length] => {
       hand = Hand.from_name(name) else fail expected("an hour or a minute hand")
       place_at(place, :hand(hand, parse_number(length, 1, max_diameter, "a length")))
     }
-    ["hand", ..] => fail expected("`hand hour|minute at X,Y length N [during HH:MM-HH:MM]`")
+    ["hand", ..] =>
+      fail expected("`hand hour|minute at X,Y length N [brightness N%] [during HH:MM-HH:MM]`")
     ["icon", "at", place] => place_at(place, :icon([]))
-    else => fail expected("`icon at X,Y [during HH:MM-HH:MM]`")
+    else => fail expected("`icon at X,Y [brightness N%] [during HH:MM-HH:MM]`")
   }
 }
 

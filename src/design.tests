@@ -3,10 +3,10 @@ const sample = """
   screen 29
   limit 20%
   digits HH:MM at 6,12
-  digits hh7 at 9,4 during 22:00-07:00
-  digits : at 3,9 scale 2
+  digits hh7 at 9,4 brightness 40% during 22:00-07:00
+  digits : at 3,9 scale 2 brightness 1%
   hand hour at 14,14 length 6   // The short one.
-  hand minute at 14,14 length 11
+  hand minute at 14,14 length 11 brightness 99%
   icon at 13,22 during 07:00-07:30
     #.#
 
@@ -26,11 +26,12 @@ test "a design with every kind of line" {
       x: 9,
       y: 4,
       shape: :digits([:hour_12, :fixed(7)], 1),
+      brightness: 40,
       during: Window { start: 1320, end: 420 },
     },
-    Element { x: 3, y: 9, shape: :digits([:colon], 2) },
+    Element { x: 3, y: 9, shape: :digits([:colon], 2), brightness: 1 },
     Element { x: 14, y: 14, shape: :hand(:hour, 6) },
-    Element { x: 14, y: 14, shape: :hand(:minute, 11) },
+    Element { x: 14, y: 14, shape: :hand(:minute, 11), brightness: 99 },
     Element { x: 13, y: 22, shape: :icon(["#.#", ".#"]), during: Window { start: 420, end: 450 } },
   ]
 
@@ -87,6 +88,13 @@ test "a mistake is reported with its line" {
     ("icon at 4,4 during 9:00-24:00", "expected an hour from 0 to 23"),
     ("icon at 4,4 during 9:60-10:00", "expected a minute from 0 to 59"),
     ("icon at 4,4 during 9:00-09:00", "expected two different times"),
+    ("icon at 4,4 brightness", "expected `icon at X,Y [brightness N%] [during"),
+    ("icon at 4,4 brightness 50 %", "expected `icon at"),
+    ("icon at 4,4 brightness 50% brightness 50%", "expected `icon at"),
+    ("icon at 4,4 during 9:00-10:00 brightness 50%", "expected `icon at"),
+    ("digits 8 at 3,2 brightness 50% scale 1", "expected `digits"),
+    ("hand hour at 4,4 brightness 50% length 2", "expected `hand"),
+    ("icon at 0,0 brightness 1%\n#", "pixel 0,0 is outside the round screen at 00:00"),
     ("digits H at 1,1", "expected digits made of"),
     ("digits HH at 1,1 scale 0", "expected a scale from 1 to 64"),
     ("digits HH", "expected `digits"),
@@ -133,7 +141,7 @@ test "an icon lights what its rows show in the file, and is refused if they don'
   }
 
   if rows.all(row => row.0 == rows[0].0) {
-    expect parse(text).face.frames[0] == drawn
+    expect parse(text).face.frames[0].keys() == drawn.keys()
   } else {
     expect parse(text) fails Mistake { .. }
   }
@@ -163,4 +171,11 @@ test "a time is read only as a clock writes it, with or without the hour's leadi
       }
     }
   }
+}
+
+test "a brightness is a whole percentage from 1 to 100" {
+  for level in 1..=100 { expect parse_level("{level}%") == level }
+  word = each("0%", "101%", "50", "12.5%", "-5%", "+5%", "%", "5%%", "1_0%", "{"9".repeat(30)}%")
+  expect mistake_in("screen 9\nicon at 4,4 brightness {word}\n#")
+    == "line 2: expected a whole percentage from 1% to 100%"
 }

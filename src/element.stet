@@ -1,5 +1,6 @@
 // The parts of a face, which are digits, hands and icons, and the pixels that each one lights.
 import math { tau }
+import ./brightness { Level }
 import ./clock { TimeOfDay, Window }
 import ./screen { Point, max_diameter }
 
@@ -16,7 +17,13 @@ pub type Shape =
   | icon(rows: List<Text>)
 
 // A hand turns on the pixel at `x` and `y`. For other shapes, that's their top left.
-pub data Element { x: Coordinate, y: Coordinate, shape: Shape, during: Window? = none }
+pub data Element {
+  x: Coordinate,
+  y: Coordinate,
+  shape: Shape,
+  brightness: Level = 100,
+  during: Window? = none,
+}
 
 // Returns the pixels that the element lights at this time, whether or not they're on the screen.
 pub fn Element.pixels(self, time: TimeOfDay) -> List<Point> {

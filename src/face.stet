@@ -1,13 +1,17 @@
-// A whole face: the pixels that are lit at each minute of the day, before any shift.
+// A whole face: the pixels that are lit at each minute of the day, and how brightly, before any
+// shift.
+import ./brightness { Brightness }
 import ./clock { TimeOfDay, minutes_per_day }
 import ./element { Element }
 import ./screen { Point, Screen }
 
-// A frame is a set, so it has a pixel just once however many elements overlap there.
-pub type Face { pub readonly screen: Screen, pub readonly frames: List<Set<Point>> }
+// A frame has each lit pixel just once, however many elements overlap there.
+pub type Frame = Map<Point, Brightness>
+
+pub type Face { pub readonly screen: Screen, pub readonly frames: List<Frame> }
   claim @frames.size == minutes_per_day
   claim every frame in @frames {
-    every pixel in frame { @screen.has(pixel) }
+    every pixel, _ in frame { @screen.has(pixel) }
   }
 
 // `element` is a position in the list of elements.
@@ -23,12 +27,18 @@ pub fn Face.new(screen: Screen, elements: [Element]) -> Face {
     }
   }
 
+  claim if succeeds {
+    every time, frame in result.frames {
+      every pixel, shown in frame { is_brightest(elements, time, pixel, shown) }
+    }
+  }
+
   // Only a face that does reach off the screen is refused, and the element that's blamed does so.
   claim if fails OffScreen { element, time, pixel } {
     element < elements.size and elements[element].pixels(time).has(pixel) and not screen.has(pixel)
   }
 
-  var frames = List<Set<Point>>()
+  var frames = List<Frame>()
   for time in 0..minutes_per_day { frames.push(draw_frame(screen, elements, time)) }
   Face { screen, frames }
 }
@@ -37,9 +47,21 @@ pub spec fn is_covered(elements: [Element], time: TimeOfDay, pixel: Point) -> Bo
   any element in elements { element.pixels(time).has(pixel) }
 }
 
-fn draw_frame(screen: Screen, elements: [Element], time: TimeOfDay) -> Set<Point> {
+// One of the elements that cover the pixel is this bright, and none of them is brighter.
+pub spec fn is_brightest(elements: [Element], time: TimeOfDay, pixel: Point, shown: Int) -> Bool {
+  (any element in elements {
+    element.pixels(time).has(pixel) and element.brightness * 100 == shown
+  })
+    and every element in elements {
+      if element.pixels(time).has(pixel) { element.brightness * 100 <= shown }
+    }
+}
+
+fn draw_frame(screen: Screen, elements: [Element], time: TimeOfDay) -> Frame {
   claim if succeeds {
-    every pixel in result { screen.has(pixel) }
+    every pixel, shown in result {
+      screen.has(pixel) and is_brightest(elements, time, pixel, shown)
+    }
   }
 
   claim if succeeds {
@@ -53,7 +75,7 @@ fn draw_frame(screen: Screen, elements: [Element], time: TimeOfDay) -> Set<Point
       and not screen.has(pixel)
   }
 
-  var frame = Set<Point>()
+  var frame = Frame()
   for index, element in elements {
     // The prover can do without these two invariants, but only by its longer search.
     invariant every pixel: Point {
@@ -62,6 +84,7 @@ fn draw_frame(screen: Screen, elements: [Element], time: TimeOfDay) -> Set<Point
 
     spec before = frame
     pixels = element.pixels(time)
+    own: Brightness = element.brightness * 100
     for drawn, pixel in pixels {
       // What's lit is what was before this element, and its pixels so far.
       invariant every other: Point {
@@ -69,7 +92,8 @@ fn draw_frame(screen: Screen, elements: [Element], time: TimeOfDay) -> Set<Point
       }
 
       if not screen.has(pixel) { fail OffScreen { element: index, time, pixel } }
-      frame.add(pixel)
+      edit shown = frame.get_or_insert(pixel, own)
+      shown = max(shown, own)
     }
   }
 

@@ -1,5 +1,9 @@
 const small = Screen { diameter: 5 }
 
+fn middle_row(face: Face, time: TimeOfDay) -> List<Int> {
+  List.filled_by(5, x => Int(face.frames[time].get(Point { x, y: 2 }) else 0))
+}
+
 test "overlapping elements light a pixel once" {
   bar = Element { x: 1, y: 2, shape: :icon(["###"]) }
   hand = Element { x: 2, y: 2, shape: :hand(:minute, 2) }
@@ -7,6 +11,15 @@ test "overlapping elements light a pixel once" {
 
   // The hand covers one pixel of the bar when it points up, and two when it points right.
   expect face.frames[0].size == 5 and face.frames[15].size == 4
+}
+
+test "a pixel is as bright as the brightest element that covers it, in either order" {
+  faint = Element { x: 1, y: 2, shape: :icon(["##"]), brightness: 30 }
+  window = clock.Window { start: 360, end: 1080 }
+  strong = Element { x: 2, y: 2, shape: :icon(["##"]), brightness: 60, during: window }
+  face = Face.new(small, if each(true, false) { [faint, strong] } else { [strong, faint] })
+  expect middle_row(face, 359) == [0, 3000, 3000, 0, 0]
+  expect middle_row(face, 360) == [0, 3000, 6000, 6000, 0]
 }
 
 test "a face with no elements is dark" {

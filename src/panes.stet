@@ -87,7 +87,7 @@ fn pane(title: Str, face: Face, room: Room, ink_of: fn(Point) -> Ink) {
 
 fn face_pane(app: App, wear: Wear, room: Room) {
   shift = wear.pattern.shift_at(app.elapsed())
-  shifted = Set.of(wear.face.frames[app.time_of_day()].map(pixel => pixel.plus(shift)))
+  shifted = Set.of(wear.face.frames[app.time_of_day()].map((pixel, _) => pixel.plus(shift)))
   pane("Face, shifted {shift}", wear.face.value, room, pixel => if shifted.has(pixel) {
     lit
   } else {

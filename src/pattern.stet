@@ -46,7 +46,7 @@ pub spec fn Rejection.is_true_of(self, pattern: Pattern, face: Face) -> Bool {
 
 pub spec fn Pattern.fits(self, face: Face) -> Bool {
   every frame in face.frames {
-    every pixel in frame {
+    every pixel, _ in frame {
       every shift in @shifts { face.screen.has(pixel.plus(shift)) }
     }
   }

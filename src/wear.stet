@@ -1,6 +1,6 @@
 // Counts the minutes that each pixel has been lit, while a face runs under one pattern.
 import ./clock { minutes_per_day }
-import ./face { Face }
+import ./face { Face, Frame }
 import ./pattern { Pattern }
 import ./screen { Point, Screen, max_diameter }
 
@@ -36,8 +36,8 @@ pub spec fn minutes_lit(face: Face, pattern: Pattern, pixel: Point, elapsed: Int
   minutes_lit(face, pattern, pixel, minute) + Int(lands_on(frame, shift, pixel))
 }
 
-pub spec fn lands_on(frame: Set<Point>, shift: Point, pixel: Point) -> Bool {
-  any lit in frame { lit.x + shift.x == pixel.x and lit.y + shift.y == pixel.y }
+pub spec fn lands_on(frame: Frame, shift: Point, pixel: Point) -> Bool {
+  any lit, _ in frame { lit.x + shift.x == pixel.x and lit.y + shift.y == pixel.y }
 }
 
 // The wear that the unshifted face leaves in the run's first `elapsed` minutes, over all its
@@ -107,9 +107,9 @@ fn Wear.step_back(edit self) {
   tally(edit @counts, @face.frames[@elapsed % minutes_per_day], @pattern.shift_at(@elapsed), -1)
 }
 
-fn tally(edit counts: List<Int>, frame: Set<Point>, shift: Point, change: Int) {
+fn tally(edit counts: List<Int>, frame: Frame, shift: Point, change: Int) {
   proved require counts.size == max_diameter * max_diameter
-  proved require every lit in frame { is_in_grid(lit.plus(shift)) }
+  proved require every lit, _ in frame { is_in_grid(lit.plus(shift)) }
   claim counts.size == (old counts).size
   claim every pixel: Point {
     if is_in_grid(pixel) {
@@ -118,7 +118,7 @@ fn tally(edit counts: List<Int>, frame: Set<Point>, shift: Point, change: Int) {
     }
   }
 
-  for lit in frame { counts[cell(lit.plus(shift))] += change }
+  for lit, _ in frame { counts[cell(lit.plus(shift))] += change }
 }
 
 pub fn Wear.minutes_at(self, pixel: Point) -> Int {
