@@ -1,5 +1,5 @@
 // Reads a design file. README.md describes the format.
-import ./brightness { Level }
+import ./brightness { Dim, Level }
 import ./clock { TimeOfDay, Window }
 import ./crowding { Percent }
 import ./element { Coordinate, Element, Field, Hand, Length, Shape }
@@ -36,6 +36,7 @@ type Draft {
   screen: Screen? = none,
   limit: Percent? = none,
   placed: List<Placed> = [],
+  dims: List<Dim> = [],
   patterns: List<Pattern> = [],
   is_in_icon: Bool = false,
   icon_indent: Text = "",
@@ -77,6 +78,7 @@ fn Draft.read(edit self, line: Str, line_number: Int) {
     }
     "digits" | "hand" | "icon" =>
       @placed.push(Placed { line_number, element: parse_element(words) })
+    "dim" => @dims.push(parse_dim(words))
     "pattern" => {
       added = parse_pattern(line)
       if @patterns.any(other => other.name == added.name) {
@@ -85,7 +87,7 @@ fn Draft.read(edit self, line: Str, line_number: Int) {
 
       @patterns.push(added)
     }
-    else => fail expected("screen, limit, digits, hand, icon or pattern")
+    else => fail expected("screen, limit, digits, hand, icon, dim or pattern")
   }
 }
 
@@ -117,7 +119,7 @@ fn Draft.finish(self) -> Design {
     }
   }
 
-  drawn = Face.new(round, @placed.map(each => each.element)) catch e {
+  drawn = Face.new(round, @placed.map(each => each.element), @dims) catch e {
     fail Mistake {
       line_number: @placed[e.element].line_number,
       message: "pixel {e.pixel} is outside the round screen at {clock.format(e.time)}",
@@ -152,19 +154,32 @@ fn parse_limit(words: [Str]) -> Percent {
 }
 
 fn parse_element(words: [Str]) -> Element {
-  if words.size > 2 and words.last_items(2) is ["during", window] {
-    return Element { ..parse_lit_shape(words[..words.size - 2]), during: parse_window(window) }
-  }
-
-  parse_lit_shape(words)
+  (rest, window) = cut_ending(words, "during")
+  (shape, level) = cut_ending(rest, "brightness")
+  var element = parse_shape(shape)
+  if level is some(word) { element.brightness = parse_level(word) }
+  if window is some(word) { element.during = parse_window(word) }
+  element
 }
 
-fn parse_lit_shape(words: [Str]) -> Element {
-  if words.size > 2 and words.last_items(2) is ["brightness", level] {
-    return Element { ..parse_shape(words[..words.size - 2]), brightness: parse_level(level) }
+fn parse_dim(words: [Str]) -> Dim {
+  match words {
+    [_, "to", level] => Dim { level: parse_level(level) }
+    [_, "to", level, "during", window] => Dim {
+      level: parse_level(level),
+      during: parse_window(window),
+    }
+    else => fail expected("`dim to N% [during HH:MM-HH:MM]`")
+  }
+}
+
+// If the words end in `keyword VALUE`, returns the ones before that, and the value.
+fn cut_ending(words: [Str], keyword: Str) -> ([Str], Str?) {
+  if words.size > 2 and words.last_items(2) is [found, value] and found == keyword {
+    return (words[..words.size - 2], value)
   }
 
-  parse_shape(words)
+  (words, none)
 }
 
 // A sign is refused, since +20% could be meant as a fifth brighter.

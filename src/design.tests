@@ -2,6 +2,7 @@ const sample = """
   // Every part of the format.
   screen 29
   limit 20%
+  dim to 80%
   digits HH:MM at 6,12
   digits hh7 at 9,4 brightness 40% during 22:00-07:00
   digits : at 3,9 scale 2 brightness 1%
@@ -12,6 +13,7 @@ const sample = """
 
     .#
   pattern hop every 15: 0,0 -1,2
+  dim to 25% during 23:00-06:00
   """
 
 fn mistake_in(text: Str) -> Text {
@@ -35,9 +37,10 @@ test "a design with every kind of line" {
     Element { x: 13, y: 22, shape: :icon(["#.#", ".#"]), during: Window { start: 420, end: 450 } },
   ]
 
+  dims = [Dim { level: 80 }, Dim { level: 25, during: Window { start: 1380, end: 360 } }]
   design = parse(sample)
   expect design.limit == 20
-  expect design.face.frames == Face.new(Screen { diameter: 29 }, elements).frames
+  expect design.face.frames == Face.new(Screen { diameter: 29 }, elements, dims).frames
   expect design.patterns.map(each => each.name) == ["still", "sway", "orbit", "wander", "hop"]
   expect design.patterns[4] == Pattern {
     name: "hop",
@@ -95,6 +98,11 @@ test "a mistake is reported with its line" {
     ("digits 8 at 3,2 brightness 50% scale 1", "expected `digits"),
     ("hand hour at 4,4 brightness 50% length 2", "expected `hand"),
     ("icon at 0,0 brightness 1%\n#", "pixel 0,0 is outside the round screen at 00:00"),
+    ("dim 50%", "expected `dim to N% [during HH:MM-HH:MM]`"),
+    ("dim to", "expected `dim to"),
+    ("dim to 50% during", "expected `dim to"),
+    ("dim to 50% brightness 50%", "expected `dim to"),
+    ("dim to 50% during 9:00-09:00", "expected two different times"),
     ("digits H at 1,1", "expected digits made of"),
     ("digits HH at 1,1 scale 0", "expected a scale from 1 to 64"),
     ("digits HH", "expected `digits"),
@@ -173,9 +181,9 @@ test "a time is read only as a clock writes it, with or without the hour's leadi
   }
 }
 
-test "a brightness is a whole percentage from 1 to 100" {
+test "a brightness or a dim is a whole percentage from 1 to 100" {
   for level in 1..=100 { expect parse_level("{level}%") == level }
   word = each("0%", "101%", "50", "12.5%", "-5%", "+5%", "%", "5%%", "1_0%", "{"9".repeat(30)}%")
-  expect mistake_in("screen 9\nicon at 4,4 brightness {word}\n#")
+  expect mistake_in("screen 9\n{each("icon at 4,4 brightness", "dim to")} {word}\n#")
     == "line 2: expected a whole percentage from 1% to 100%"
 }

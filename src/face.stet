@@ -1,6 +1,6 @@
 // A whole face: the pixels that are lit at each minute of the day, and how brightly, before any
 // shift.
-import ./brightness { Brightness }
+import ./brightness { Brightness, Dim, Level, dimmed_to }
 import ./clock { TimeOfDay, minutes_per_day }
 import ./element { Element }
 import ./screen { Point, Screen }
@@ -17,7 +17,7 @@ pub type Face { pub readonly screen: Screen, pub readonly frames: List<Frame> }
 // `element` is a position in the list of elements.
 pub data OffScreen { element: Size, time: TimeOfDay, pixel: Point }
 
-pub fn Face.new(screen: Screen, elements: [Element]) -> Face {
+pub fn Face.new(screen: Screen, elements: [Element], dims: [Dim] = []) -> Face {
   // A pixel is lit exactly when some element covers it.
   claim if succeeds {
     result.screen == screen and every time in 0..minutes_per_day {
@@ -29,7 +29,9 @@ pub fn Face.new(screen: Screen, elements: [Element]) -> Face {
 
   claim if succeeds {
     every time, frame in result.frames {
-      every pixel, shown in frame { is_brightest(elements, time, pixel, shown) }
+      every pixel, shown in frame {
+        is_brightest(elements, dimmed_to(dims, time), time, pixel, shown)
+      }
     }
   }
 
@@ -39,7 +41,10 @@ pub fn Face.new(screen: Screen, elements: [Element]) -> Face {
   }
 
   var frames = List<Frame>()
-  for time in 0..minutes_per_day { frames.push(draw_frame(screen, elements, time)) }
+  for time in 0..minutes_per_day {
+    frames.push(draw_frame(screen, elements, dimmed_to(dims, time), time))
+  }
+
   Face { screen, frames }
 }
 
@@ -47,20 +52,27 @@ pub spec fn is_covered(elements: [Element], time: TimeOfDay, pixel: Point) -> Bo
   any element in elements { element.pixels(time).has(pixel) }
 }
 
-// One of the elements that cover the pixel is this bright, and none of them is brighter.
-pub spec fn is_brightest(elements: [Element], time: TimeOfDay, pixel: Point, shown: Int) -> Bool {
+// Once they're dimmed, one of the elements that cover the pixel is this bright, and none of them is
+// brighter.
+pub spec fn is_brightest(
+  elements: [Element],
+  dim: Level,
+  time: TimeOfDay,
+  pixel: Point,
+  shown: Int,
+) -> Bool {
   (any element in elements {
-    element.pixels(time).has(pixel) and element.brightness * 100 == shown
+    element.pixels(time).has(pixel) and element.brightness * dim == shown
   })
     and every element in elements {
-      if element.pixels(time).has(pixel) { element.brightness * 100 <= shown }
+      if element.pixels(time).has(pixel) { element.brightness * dim <= shown }
     }
 }
 
-fn draw_frame(screen: Screen, elements: [Element], time: TimeOfDay) -> Frame {
+fn draw_frame(screen: Screen, elements: [Element], dim: Level, time: TimeOfDay) -> Frame {
   claim if succeeds {
     every pixel, shown in result {
-      screen.has(pixel) and is_brightest(elements, time, pixel, shown)
+      screen.has(pixel) and is_brightest(elements, dim, time, pixel, shown)
     }
   }
 
@@ -84,7 +96,7 @@ fn draw_frame(screen: Screen, elements: [Element], time: TimeOfDay) -> Frame {
 
     spec before = frame
     pixels = element.pixels(time)
-    own: Brightness = element.brightness * 100
+    own: Brightness = element.brightness * dim
     for drawn, pixel in pixels {
       // What's lit is what was before this element, and its pixels so far.
       invariant every other: Point {

@@ -22,6 +22,16 @@ test "a pixel is as bright as the brightest element that covers it, in either or
   expect middle_row(face, 360) == [0, 3000, 6000, 6000, 0]
 }
 
+test "a dim takes a share of each element's own brightness, with no rounding" {
+  elements = [
+    Element { x: 0, y: 2, shape: :icon(["#"]), brightness: 1 },
+    Element { x: 1, y: 2, shape: :icon(["#"]), brightness: 33 },
+    Element { x: 2, y: 2, shape: :icon(["#"]) },
+  ]
+  expect middle_row(Face.new(small, elements, [Dim { level: 50 }]), 0) == [50, 1650, 5000, 0, 0]
+  expect middle_row(Face.new(small, elements, [Dim { level: 1 }]), 0) == [1, 33, 100, 0, 0]
+}
+
 test "a face with no elements is dark" {
   expect Face.new(small, []).frames.all(frame => frame.is_empty())
 }
