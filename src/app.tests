@@ -1,7 +1,8 @@
 const clock_face = """
   screen 29
   digits HH:MM at 6,12
-  hand minute at 14,14 length 9
+  hand minute at 14,14 length 9 brightness 33%
+  dim to 7% during 22:00-07:00
   pattern hop every 7: 0,0 2,1 -1,2
   """
 

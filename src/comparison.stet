@@ -57,6 +57,6 @@ pub proof fn totals_are_equal(comparison: Comparison, first: Size, second: Size)
   require first < comparison.trials.size and second < comparison.trials.size
   claim if comparison.trials[first] is :running(one)
       and comparison.trials[second] is :running(other) {
-    one.hottest().sum(hot => hot.minutes) == other.hottest().sum(hot => hot.minutes)
+    one.hottest().sum(hot => hot.amount) == other.hottest().sum(hot => hot.amount)
   }
 }

@@ -3,7 +3,8 @@ import ./design
 // The hand comes within one pixel of the rim.
 const analog = """
   screen 11
-  hand minute at 5,5 length 3
+  hand minute at 5,5 length 3 brightness 70%
+  dim to 33% during 00:30-07:00
   icon at 5,5
     #####
   pattern left every 7: -1,0 -2,0
@@ -26,8 +27,11 @@ test "a pattern moves wear around, but never loses or adds any" {
   comparison.seek(elapsed)
 
   var total = 0
-  for minute in 0..elapsed { total += comparison.face.frames[minute % 1440].size }
+  for minute in 0..elapsed {
+    total += face.total_brightness(comparison.face.frames[minute % 1440])
+  }
+
   for trial in comparison.trials {
-    if trial is :running(wear) { expect wear.hottest().sum(hot => hot.minutes) == total }
+    if trial is :running(wear) { expect wear.hottest().sum(hot => hot.amount) == total }
   }
 }

@@ -8,6 +8,9 @@ import ./screen { Point, Screen }
 // A frame has each lit pixel just once, however many elements overlap there.
 pub type Frame = Map<Point, Brightness>
 
+// Returns the sum of the pixels' brightnesses.
+pub fn total_brightness(frame: Frame) -> Int { frame.values().sum(shown => Int(shown)) }
+
 pub type Face { pub readonly screen: Screen, pub readonly frames: List<Frame> }
   claim @frames.size == minutes_per_day
   claim every frame in @frames {

@@ -14,16 +14,16 @@ const ramp: List<(u8, u8, u8)> = [
 
 const shades_per_stop = 12
 
-// `full` is the length of the whole run, so a pixel only gets hotter as it plays, and a color means
-// the same under every pattern.
-pub fn ink(minutes: Int, full: Int) -> Ink {
-  require 0 <= minutes <= full and full > 0
+// `full` is the most wear that the whole run could leave, so a pixel only gets hotter as it plays,
+// and a color means the same under every pattern.
+pub fn ink(amount: Int, full: Int) -> Ink {
+  require 0 <= amount <= full and full > 0
 
-  if minutes == 0 { return picture.unlit }
+  if amount == 0 { return picture.unlit }
 
   // The square root lets the first hours show.
   hottest_shade = (ramp.size - 1) * shades_per_stop
-  shade = (minutes * hottest_shade * hottest_shade / full).isqrt()
+  shade = (amount * hottest_shade * hottest_shade / full).isqrt()
   Ink { color: color_of(shade), strength: shade + 1 }
 }
 

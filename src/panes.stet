@@ -8,7 +8,7 @@ import ./heat
 import ./pattern { Rejection }
 import ./picture { Ink }
 import ./screen { Point }
-import ./wear { Wear }
+import ./wear { Wear, full_wear, whole_minutes }
 
 const heading = Style { bold: true }
 const lit = Ink { color: :numbered(231), strength: 1 }
@@ -100,7 +100,7 @@ fn heat_pane(wear: Wear, total_minutes: Size, room: Room) {
     "Wear: {wear.pattern.name}",
     wear.face.value,
     room,
-    pixel => heat.ink(wear.minutes_at(pixel), total_minutes),
+    pixel => heat.ink(wear.amount_at(pixel), full_wear(total_minutes)),
   )
 }
 
@@ -124,27 +124,28 @@ fn explain_rejection(name: Str, reason: Rejection, has_picture: Bool) {
 
 fn sidebar(wear: Wear, total_minutes: Size) {
   ui.column(width: :fixed(sidebar_columns), () => {
-    ui.label("Hottest    Minutes", style: heading)
+    ui.label("Hottest  Wear, min", style: heading)
     hottest = wear.hottest()
     for rank in 0..hottest_listed {
       if hottest.get(rank) is some(hot) {
-        swatch("{hot.pixel}", hot.minutes, total_minutes)
+        swatch("{hot.pixel}", hot.amount, total_minutes)
       } else {
         ui.label(" ")
       }
     }
 
     ui.label(" ")
-    ui.label("Share of the run", style: heading)
+    ui.label("Share of full wear", style: heading)
     for percent in legend_percents {
-      swatch("{percent}%", total_minutes * percent / 100, total_minutes)
+      swatch("{percent}%", full_wear(total_minutes * percent / 100), total_minutes)
     }
   })
 }
 
-fn swatch(name: Str, minutes: Int, total_minutes: Size) {
+fn swatch(name: Str, amount: Int, total_minutes: Size) {
+  color = heat.ink(amount, full_wear(total_minutes)).color
   ui.styled_text([
-    tui.Run { text: "██ ", style: Style { color: heat.ink(minutes, total_minutes).color } },
-    tui.Run { text: "{name.pad_end(7)}{minutes.with_commas().pad_start(8)}" },
+    tui.Run { text: "██ ", style: Style { color } },
+    tui.Run { text: "{name.pad_end(7)}{whole_minutes(amount).with_commas().pad_start(8)}" },
   ])
 }

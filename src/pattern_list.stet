@@ -4,7 +4,7 @@ import extra/tui { Style }
 import ./app { App }
 import ./comparison { Trial }
 import ./pattern { Rejection }
-import ./wear { Wear }
+import ./wear { Wear, full_wear, whole_minutes }
 
 const max_rows = 5
 const min_name_columns = 12
@@ -55,14 +55,15 @@ fn summary(wear: Wear, still_peak: Int, bar_columns: Size) -> Text {
 
   // Thick shapes tie with a still face under small shifts, but fewer of their pixels do.
   remark = if peak == still_peak {
-    "{wear.hottest().count(hot => hot.minutes == peak).with_noun("pixel", "pixels")} this hot"
+    "{wear.hottest().count(hot => hot.amount == peak).with_noun("pixel", "pixels")} this hot"
   } else {
     against_still(peak, still_peak)
   }
 
-  bar = "■".repeat((peak * bar_columns).ceil_div(wear.elapsed)).pad_end(bar_columns)
-  share = "{peak * 100 / wear.elapsed}%".pad_start(4)
-  "{bar} peak {peak.with_commas().pad_start(7)} min {share} lit  {remark}"
+  most = full_wear(wear.elapsed)
+  bar = "■".repeat((peak * bar_columns).ceil_div(most)).pad_end(bar_columns)
+  share = "{peak * 100 / most}%".pad_start(4)
+  "{bar} peak {whole_minutes(peak).with_commas().pad_start(7)} min {share} wear {remark}"
 }
 
 // A pattern can make things worse, by moving elements that take turns onto the same pixel.

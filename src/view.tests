@@ -13,8 +13,8 @@ const clock_face = """
 // The view, on a terminal that the test types into.
 type Preview { app: App, session: ui.Session }
 
-fn Preview.new(text: Str, size: (Int, Int) = (80, 24)) -> Preview {
-  var preview = Preview { app: App.new(design.parse(text), 2), session: ui.Session.new(size) }
+fn Preview.new(text: Str, size: (Int, Int) = (80, 24), days: app.Days = 2) -> Preview {
+  var preview = Preview { app: App.new(design.parse(text), days), session: ui.Session.new(size) }
   _ = preview.frame()
   preview
 }
@@ -121,12 +121,12 @@ test "any size of terminal can be drawn" (columns: u8, rows: u8) {
 test "the list compares every pattern with a still face" {
   var preview = Preview.new(dot_face)
   shown = preview.press("e")
-  expect shown.contains("▸ still      ■■■■■■■■■■■■■■■■ peak   2,880 min 100% lit")
+  expect shown.contains("▸ still      ■■■■■■■■■■■■■■■■ peak   2,880 min 100% wear")
   expect shown.contains(
-    "  sway       ■■■■■■■■         peak   1,440 min  50% lit  50% cooler than still"
+    "  sway       ■■■■■■■■         peak   1,440 min  50% wear 50% cooler than still"
   )
   expect shown.contains(
-    "  orbit      ■■               peak     320 min  11% lit  88% cooler than still"
+    "  orbit      ■■               peak     320 min  11% wear 88% cooler than still"
   )
 }
 
@@ -228,8 +228,8 @@ test "the marker for now doesn't hide a crowded minute" {
 
 test "patterns that tie with a still face are told apart by how many pixels are that hot" {
   shown = Preview.new("screen 29\nicon at 12,14\n#####").press("e")
-  expect shown.contains("still      ■■■■■■■■■■■■■■■■ peak   2,880 min 100% lit  5 pixels this hot")
-  expect shown.contains("sway       ■■■■■■■■■■■■■■■■ peak   2,880 min 100% lit  3 pixels this hot")
+  expect shown.contains("still      ■■■■■■■■■■■■■■■■ peak   2,880 min 100% wear 5 pixels this hot")
+  expect shown.contains("sway       ■■■■■■■■■■■■■■■■ peak   2,880 min 100% wear 3 pixels this hot")
 }
 
 type Action =
@@ -479,4 +479,79 @@ test "nothing is cut off in 80 by 24 or more" (
 test "a rejection's picture says what room it lacks too" {
   shown = Preview.new("screen 29\nicon at 28,14\n#", (79, 24)).press(down)
   expect shown.contains("Rejected: sway") and shown.contains("need 1 more column.")
+}
+
+// Returns the line that has this text, with single spaces between its words.
+fn line_with(shown: Str, text: Str) -> Text {
+  line = shown.lines().first_where(line => line.contains(text)) else panic("no {text} in {shown}")
+  line.words().list().join(" ")
+}
+
+// Returns the hottest pixels that are listed, each with its minutes.
+fn hottest(shown: Str) -> List<Text> {
+  shown.lines()[2..8].filter_map(line => {
+    [.., "██", pixel, minutes] = line.words().list() else return none
+    if pixel.has(',') { "{pixel} {minutes}" } else { none }
+  })
+}
+
+const quarter_dot = "screen 9\nicon at 4,4 brightness 25%\n#"
+
+test "a minute at 25% is a quarter of a minute's wear, and isn't called time lit" {
+  shown = Preview.new(quarter_dot, days: 1).press("e")
+  expect line_with(shown, "▸") == "▸ still ■■■■ peak 360 min 25% wear 1 pixel this hot"
+  expect line_with(shown, "sway") == "sway ■■ peak 180 min 12% wear 50% cooler than still"
+  expect shown.contains("Hottest  Wear, min") and not shown.contains(" lit")
+}
+
+// Returns a design whose two icons overlap, in either order.
+fn overlapping_icons() -> Text {
+  faint = "icon at 3,4 brightness 30%\n##"
+  strong = "icon at 4,4 brightness 60% during 06:00-18:00\n##"
+  each("screen 9\n{faint}\n{strong}", "screen 9\n{strong}\n{faint}")
+}
+
+test "overlapping icons wear a pixel as much as the brighter one" {
+  shown = Preview.new(overlapping_icons(), days: 1).press("e")
+  expect hottest(shown) == ["4,4 648", "3,4 432", "5,4 432"]
+}
+
+const twice_dimmed = """
+  screen 9
+  icon at 4,4 brightness 33%
+    #
+  dim to 50% during 22:00-07:00
+  dim to 10% during 00:00-05:00
+  """
+
+test "wear is rounded down only when it's shown" {
+  expect hottest(Preview.new(twice_dimmed, days: 1).press("e")) == ["4,4 346"]
+  expect hottest(Preview.new(twice_dimmed, days: 2).press("e")) == ["4,4 693"]
+}
+
+test "less than a minute's wear is ranked, and shows on the heat map" {
+  text = "screen 9\nicon at 3,4 brightness 1%\n#\nicon at 5,4 brightness 2%\n#"
+  var preview = Preview.new(text, days: 1)
+  shown = preview.press("s{right.repeat(10)}")
+  expect hottest(shown) == ["5,4 0", "3,4 0"]
+  expect line_with(shown, "▸") == "▸ still ■ peak 0 min 2% wear 1 pixel this hot"
+
+  // Each pixel is 3 columns wide, and both are on the face and on the heat map.
+  expect shown.lines()[8].words().list().filter(word => word == "███").size == 4
+}
+
+const night_digits = """
+  screen 64
+  digits HH:MM at 6,24 scale 3 brightness 60%
+  dim to 25% during 22:00-07:00
+  """
+
+test "dimming cools thick digits, which small shifts don't" {
+  shown = Preview.new(night_digits, days: 7).press("e{down.repeat(3)}")
+  for name in ["still", "sway", "orbit"] {
+    expect line_with(shown, "  {name} ").contains("peak 4,347 min 43% wear")
+  }
+
+  expect line_with(shown, "▸").ends_with("peak 3,555 min 35% wear 18% cooler than still")
+  expect hottest(shown)[0] == "10,36 3,555"
 }

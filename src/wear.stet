@@ -1,4 +1,6 @@
-// Counts the minutes that each pixel has been lit, while a face runs under one pattern.
+// Adds up each pixel's brightness minute by minute, while a face runs under one pattern. So an
+// amount of wear is a whole number, in ten-thousandths of a minute at full brightness.
+import ./brightness { Brightness, full_brightness }
 import ./clock { minutes_per_day }
 import ./face { Face, Frame }
 import ./pattern { Pattern }
@@ -20,32 +22,51 @@ pub type Wear {
   // The counts depend on how far the run has got, and not on how it got there.
   claim every pixel: Point {
     if is_in_grid(pixel) {
-      @counts[cell(pixel)] == minutes_lit(@face.value, @pattern, pixel, @elapsed)
+      @counts[cell(pixel)] == worn(@face.value, @pattern, pixel, @elapsed)
     }
   }
 
-// How many of the run's first `elapsed` minutes have this pixel of the screen lit.
-pub spec fn minutes_lit(face: Face, pattern: Pattern, pixel: Point, elapsed: Int) -> Int {
+// The sum of this pixel's brightness over the run's first `elapsed` minutes.
+pub spec fn worn(face: Face, pattern: Pattern, pixel: Point, elapsed: Int) -> Int {
   // However much overlaps, no pixel wears faster than time passes.
-  claim 0 <= result <= max(elapsed, 0)
+  claim 0 <= result <= max(elapsed, 0) * full_brightness
 
   if elapsed <= 0 { return 0 }
   minute = elapsed - 1
   frame = face.frames[minute % minutes_per_day]
   shift = pattern.shifts[minute / pattern.minutes_per_shift % pattern.shifts.size]
-  minutes_lit(face, pattern, pixel, minute) + Int(lands_on(frame, shift, pixel))
+  worn(face, pattern, pixel, minute) + brightness_on(frame, shift, pixel)
 }
 
-pub spec fn lands_on(frame: Frame, shift: Point, pixel: Point) -> Bool {
-  any lit, _ in frame { lit.x + shift.x == pixel.x and lit.y + shift.y == pixel.y }
+// A shift carries each pixel's brightness with it. Where none lands, this is 0.
+pub spec fn brightness_on(frame: Frame, shift: Point, pixel: Point) -> Int {
+  claim 0 <= result <= full_brightness
+  claim every lit, shown in frame {
+    if lands_on(lit, shift, pixel) { result == shown }
+  }
+
+  claim result == 0 or any lit, _ in frame { lands_on(lit, shift, pixel) }
+
+  entry = frame.entry_list().first_where(entry => lands_on(entry.key, shift, pixel)) else return 0
+  entry.value
+}
+
+pub spec fn lands_on(lit: Point, shift: Point, pixel: Point) -> Bool {
+  lit.x + shift.x == pixel.x and lit.y + shift.y == pixel.y
 }
 
 // The wear that the unshifted face leaves in the run's first `elapsed` minutes, over all its
 // pixels.
-pub spec fn total_lit(face: Face, elapsed: Int) -> Int {
+pub spec fn total_worn(face: Face, elapsed: Int) -> Int {
   if elapsed <= 0 { return 0 }
-  total_lit(face, elapsed - 1) + face.frames[(elapsed - 1) % minutes_per_day].size
+  total_worn(face, elapsed - 1) + face.frames[(elapsed - 1) % minutes_per_day].values().sum()
 }
+
+// Returns the wear of a pixel that's at full brightness for this long.
+pub fn full_wear(minutes: Int) -> Int { minutes * full_brightness }
+
+// This rounds down, so it's only for showing an amount of wear.
+pub fn whole_minutes(amount: Int) -> Int { amount / full_brightness }
 
 // Fails with the reason if the pattern is rejected.
 pub fn Wear.new(face: Frozen<Face>, pattern: Pattern) -> Wear {
@@ -107,54 +128,53 @@ fn Wear.step_back(edit self) {
   tally(edit @counts, @face.frames[@elapsed % minutes_per_day], @pattern.shift_at(@elapsed), -1)
 }
 
-fn tally(edit counts: List<Int>, frame: Frame, shift: Point, change: Int) {
+fn tally(edit counts: List<Int>, frame: Frame, shift: Point, sign: Int) {
   proved require counts.size == max_diameter * max_diameter
   proved require every lit, _ in frame { is_in_grid(lit.plus(shift)) }
   claim counts.size == (old counts).size
   claim every pixel: Point {
     if is_in_grid(pixel) {
-      counts[cell(pixel)]
-        == (old counts)[cell(pixel)] + if lands_on(frame, shift, pixel) { change } else { 0 }
+      counts[cell(pixel)] == (old counts)[cell(pixel)] + sign * brightness_on(frame, shift, pixel)
     }
   }
 
-  for lit, _ in frame { counts[cell(lit.plus(shift))] += change }
+  for lit, shown in frame { counts[cell(lit.plus(shift))] += sign * shown }
 }
 
-pub fn Wear.minutes_at(self, pixel: Point) -> Int {
+pub fn Wear.amount_at(self, pixel: Point) -> Int {
   require is_in_grid(pixel)
-  claim result == minutes_lit(@face.value, @pattern, pixel, @elapsed)
+  claim result == worn(@face.value, @pattern, pixel, @elapsed)
 
   @counts[cell(pixel)]
 }
 
-// Returns the lit minutes of the hottest pixel.
+// Returns the wear of the hottest pixel.
 pub fn Wear.peak(self) -> Int {
   claim every pixel: Point {
-    if is_in_grid(pixel) { @minutes_at(pixel) <= result }
+    if is_in_grid(pixel) { @amount_at(pixel) <= result }
   }
 
-  claim any pixel: Point { is_in_grid(pixel) and @minutes_at(pixel) == result }
+  claim any pixel: Point { is_in_grid(pixel) and @amount_at(pixel) == result }
 
   index = @counts.find_max_by(count => count) else panic("the grid isn't empty")
-  @minutes_at(Point { x: index % max_diameter, y: index / max_diameter })
+  @amount_at(Point { x: index % max_diameter, y: index / max_diameter })
 }
 
-pub data HotPixel { pixel: Point, minutes: Int }
+pub data HotPixel { pixel: Point, amount: Int }
 
 pub spec fn HotPixel.ranks_above(self, other: HotPixel) -> Bool {
-  @minutes > other.minutes or @minutes == other.minutes and @pixel.is_before(other.pixel)
+  @amount > other.amount or @amount == other.amount and @pixel.is_before(other.pixel)
 }
 
 // Returns the pixels that have been lit at all, hottest first. Ties are in reading order.
 pub fn Wear.hottest(self) -> List<HotPixel> {
   claim every hot in result {
-    hot.minutes > 0 and hot.minutes == minutes_lit(@face.value, @pattern, hot.pixel, @elapsed)
+    hot.amount > 0 and hot.amount == worn(@face.value, @pattern, hot.pixel, @elapsed)
   }
 
   // No pixel that has any wear is left out, wherever it is.
   claim every pixel: Point {
-    if minutes_lit(@face.value, @pattern, pixel, @elapsed) > 0 {
+    if worn(@face.value, @pattern, pixel, @elapsed) > 0 {
       any hot in result { hot.pixel == pixel }
     }
   }
@@ -164,12 +184,12 @@ pub fn Wear.hottest(self) -> List<HotPixel> {
   }
 
   // A pattern moves wear around, but never loses or adds any.
-  claim result.sum(hot => hot.minutes) == total_lit(@face.value, @elapsed)
+  claim result.sum(hot => hot.amount) == total_worn(@face.value, @elapsed)
 
   proof wear_stays_on_screen(@face.value, @pattern, @elapsed)
   proof wear_is_conserved(@face.value, @pattern, @face.screen.pixels(), @elapsed)
-  all = @face.screen.pixels().map(pixel => HotPixel { pixel, minutes: @minutes_at(pixel) })
-  all.filter(hot => hot.minutes > 0).sorted_by(hot => -hot.minutes)
+  all = @face.screen.pixels().map(pixel => HotPixel { pixel, amount: @amount_at(pixel) })
+  all.filter(hot => hot.amount > 0).sorted_by(hot => -hot.amount)
 }
 
 fn is_in_grid(pixel: Point) -> Bool { 0 <= pixel.x < max_diameter and 0 <= pixel.y < max_diameter }

@@ -1,3 +1,4 @@
+import ./brightness { Dim, Level }
 import ./element { Element }
 
 const round = Screen { diameter: 11 }
@@ -17,14 +18,32 @@ fn analog() -> List<Element> {
   ]
 }
 
-fn wear_of(elements: [Element], pattern: Pattern) -> Wear {
-  Wear.new(Frozen.of(Face.new(round, elements)), pattern)
+fn wear_of(elements: [Element], pattern: Pattern, dims: [Dim] = []) -> Wear {
+  Wear.new(Frozen.of(Face.new(round, elements, dims)), pattern)
+}
+
+fn analog_at(levels: [Level; 4]) -> List<Element> {
+  List.filled_by(4, index => Element { ..analog()[index], brightness: levels[index] })
+}
+
+// These overlap from 23:30 to midnight.
+fn dims_at(levels: [Level; 2]) -> List<Dim> {
+  [
+    Dim { level: levels[0], during: clock.Window { start: 1410, end: 420 } },
+    Dim { level: levels[1], during: clock.Window { start: 1200, end: 0 } },
+  ]
 }
 
 test "a pixel under three elements wears one minute a minute" {
   var wear = wear_of(analog(), pattern_of(1, [(0, 0)]))
   wear.seek(2880)
-  expect wear.minutes_at(center) == 2880
+  expect wear.amount_at(center) == 2880 * 10_000
+}
+
+test "a pixel under three dimmed elements wears as the brightest does" (levels: [Level; 4]) {
+  var wear = wear_of(analog_at(levels), pattern_of(1, [(0, 0)]))
+  wear.seek(100)
+  expect wear.amount_at(center) == max(levels[0], max(levels[1], levels[2])) * 10_000
 }
 
 test "a pattern spreads a dot's wear, and the hottest pixels come first" {
@@ -32,21 +51,41 @@ test "a pattern spreads a dot's wear, and the hottest pixels come first" {
   var wear = wear_of([dot], pattern_of(10, [(1, 0), (0, 1), (0, -1), (0, 1)]))
   expect wear.hottest().is_empty()
   wear.seek(40)
-  expect wear.hottest().map(hot => "{hot.pixel}={hot.minutes}") == ["5,6=20", "5,4=10", "6,5=10"]
-  expect wear.peak() == 20
+  expect wear.hottest().map(hot => "{hot.pixel}={whole_minutes(hot.amount)}")
+    == ["5,6=20", "5,4=10", "6,5=10"]
+  expect wear.peak() == 20 * 10_000
 }
 
 test "a rejected pattern has no wear to run" {
   expect wear_of(analog(), pattern_of(1, [(0, 0), (3, 0)])) fails pattern.Rejection { .. }
 }
 
-// Asks every element about every minute.
-fn model_counts(elements: [Element], pattern: Pattern, elapsed: Size) -> Map<Point, Int> {
+// Asks every element and every dim about every minute.
+fn model_counts(
+  elements: [Element],
+  dims: [Dim],
+  pattern: Pattern,
+  elapsed: Size,
+) -> Map<Point, Int> {
   var counts = Map<Point, Int>(), step = 0, held = 0
+  brightest_first = elements.sorted_by(element => -element.brightness)
   for minute in 0..elapsed {
     shift = pattern.shifts[step]
-    for lit in Set.of(elements.flat_map(element => element.pixels(minute % 1440))) {
-      counts.increment(Point { x: lit.x + shift.x, y: lit.y + shift.y })
+    var lowest = 100, lit_so_far = Set<Point>()
+    for dim in dims {
+      if dim.during?.has(minute % 1440) else true { lowest = min(lowest, dim.level) }
+    }
+
+    // The brightest element is asked first, and the others only wear what it doesn't cover.
+    for element in brightest_first {
+      for lit in element.pixels(minute % 1440) {
+        if lit_so_far.has(lit) { continue }
+        lit_so_far.add(lit)
+        counts.get_or_insert(
+          Point { x: lit.x + shift.x, y: lit.y + shift.y },
+          0,
+        ) += element.brightness * lowest
+      }
     }
 
     held += 1
@@ -64,20 +103,24 @@ test "any route to a minute agrees with a plain count" (
   nudges: List<(Nudge, Nudge)>,
   hold: Hold,
   stops: List<Stop>,
+  levels: [Level; 4],
+  dim_levels: [Level; 2],
 ) {
+  (elements, dims) = (analog_at(levels), dims_at(dim_levels))
   pattern = pattern_of(hold, nudges.map(((x, y)) => (Int(x), Int(y))) + [(0, 0)])
-  var wear = wear_of(analog(), pattern)
+  var wear = wear_of(elements, pattern, dims)
   for stop in stops { wear.seek(stop) }
-  expected = model_counts(analog(), pattern, stops.last() else 0)
-  expect Map.of(wear.hottest(), hot => (hot.pixel, hot.minutes)) == expected
+  expected = model_counts(elements, dims, pattern, stops.last() else 0)
+  expect Map.of(wear.hottest(), hot => (hot.pixel, hot.amount)) == expected
 }
 
 test "a jump over many cycles agrees with a plain count" {
   // These start over with the clock after 1, 2, 7 and 11 days.
   pattern = pattern_of(each(1, 320, 7, 11), [(0, 0), (1, 0), (-1, 1)])
-  var wear = wear_of(analog(), pattern)
+  (elements, dims) = each((analog(), List<Dim>()), (analog_at([33, 100, 7, 61]), dims_at([50, 13])))
+  var wear = wear_of(elements, pattern, dims)
   wear.seek(each(0, 5000, 60_000))
   wear.seek(25_001)
-  expect Map.of(wear.hottest(), hot => (hot.pixel, hot.minutes))
-    == model_counts(analog(), pattern, 25_001)
+  expect Map.of(wear.hottest(), hot => (hot.pixel, hot.amount))
+    == model_counts(elements, dims, pattern, 25_001)
 }

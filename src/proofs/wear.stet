@@ -4,8 +4,7 @@ part of wear
 proof fn cycles_add_up(face: Face, pattern: Pattern, cycle: Size, times: Int) {
   require pattern.is_cycle(cycle) and times >= 0
   claim every pixel: Point {
-    minutes_lit(face, pattern, pixel, cycle * times)
-      == minutes_lit(face, pattern, pixel, cycle) * times
+    worn(face, pattern, pixel, cycle * times) == worn(face, pattern, pixel, cycle) * times
   }
 
   if times > 0 {
@@ -17,8 +16,8 @@ proof fn cycles_add_up(face: Face, pattern: Pattern, cycle: Size, times: Int) {
 proof fn wear_repeats(face: Face, pattern: Pattern, cycle: Size, more: Int) {
   require pattern.is_cycle(cycle) and more >= 0
   claim every pixel: Point {
-    minutes_lit(face, pattern, pixel, cycle + more)
-      == minutes_lit(face, pattern, pixel, cycle) + minutes_lit(face, pattern, pixel, more)
+    worn(face, pattern, pixel, cycle + more)
+      == worn(face, pattern, pixel, cycle) + worn(face, pattern, pixel, more)
   }
 
   if more > 0 {
@@ -45,7 +44,7 @@ proof fn multiple_plus(multiple: Int, more: Int, divisor: Int) {
 proof fn wear_stays_on_screen(face: Face, pattern: Pattern, elapsed: Int) {
   require pattern.fits(face)
   claim every pixel: Point {
-    if minutes_lit(face, pattern, pixel, elapsed) > 0 { face.screen.has(pixel) }
+    if worn(face, pattern, pixel, elapsed) > 0 { face.screen.has(pixel) }
   }
 
   if elapsed > 0 { wear_stays_on_screen(face, pattern, elapsed - 1) }
@@ -57,46 +56,54 @@ proof fn wear_is_conserved(face: Face, pattern: Pattern, pixels: [Point], elapse
     if face.screen.has(pixel) { pixels.has(pixel) }
   }
 
-  claim pixels.sum(pixel => minutes_lit(face, pattern, pixel, elapsed)) == total_lit(face, elapsed)
+  claim pixels.sum(pixel => worn(face, pattern, pixel, elapsed)) == total_worn(face, elapsed)
 
   if elapsed > 0 {
     minute = elapsed - 1
     frame = face.frames[minute % minutes_per_day]
     shift = pattern.shifts[minute / pattern.minutes_per_shift % pattern.shifts.size]
     wear_is_conserved(face, pattern, pixels, minute)
-    shift_keeps_size(frame.keys(), shift, pixels)
-    count_same(
+    shift_keeps_total(frame.entry_list(), shift, pixels)
+    sum_same(
       pixels,
-      pixel => lands_on(frame, shift, pixel),
-      pixel => one_lands_on(frame.keys(), shift, pixel),
+      pixel => brightness_on(frame, shift, pixel),
+      pixel => landed(frame.entry_list(), shift, pixel),
     )
-    prove pixels.count(pixel => lands_on(frame, shift, pixel)) == frame.size
+    prove pixels.sum(pixel => brightness_on(frame, shift, pixel)) == frame.values().sum()
   }
 }
 
-spec fn one_lands_on(lit: [Point], shift: Point, pixel: Point) -> Bool {
-  any each in lit { each.x + shift.x == pixel.x and each.y + shift.y == pixel.y }
+// This is `brightness_on` for some of a frame's entries.
+spec fn landed(lit: [MapEntry<Point, Brightness>], shift: Point, pixel: Point) -> Int {
+  claim result == 0 or any each in lit { lands_on(each.key, shift, pixel) and each.value == result }
+  claim result > 0 or every each in lit { not lands_on(each.key, shift, pixel) }
+
+  last = lit.last() else return 0
+  if lands_on(last.key, shift, pixel) {
+    last.value
+  } else {
+    landed(lit[..lit.size - 1], shift, pixel)
+  }
 }
 
 // A shift lands each lit pixel on a different one of `pixels`.
-proof fn shift_keeps_size(lit: [Point], shift: Point, pixels: [Point]) {
-  require lit.all_distinct(pixel => pixel) and pixels.all_distinct(pixel => pixel)
+proof fn shift_keeps_total(lit: [MapEntry<Point, Brightness>], shift: Point, pixels: [Point]) {
+  require lit.all_distinct(each => each.key) and pixels.all_distinct(pixel => pixel)
   require every each in lit {
-    any pixel in pixels { each.x + shift.x == pixel.x and each.y + shift.y == pixel.y }
+    any pixel in pixels { lands_on(each.key, shift, pixel) }
   }
 
-  claim pixels.count(pixel => one_lands_on(lit, shift, pixel)) == lit.size
+  claim pixels.sum(pixel => landed(lit, shift, pixel)) == lit.sum(each => each.value)
 
   if lit.last() is some(last) {
     rest = lit[..lit.size - 1]
-    shift_keeps_size(rest, shift, pixels)
-    at = pixels.find_where(pixel => last.x + shift.x == pixel.x and last.y + shift.y == pixel.y)
-      else 0
-    count_differs_at(
+    shift_keeps_total(rest, shift, pixels)
+    at = pixels.find_where(pixel => lands_on(last.key, shift, pixel)) else 0
+    sum_differs_at(
       pixels,
       at,
-      pixel => one_lands_on(lit, shift, pixel),
-      pixel => one_lands_on(rest, shift, pixel),
+      pixel => landed(lit, shift, pixel),
+      pixel => landed(rest, shift, pixel),
     )
   }
 }
