@@ -29,7 +29,7 @@ pub type App {
   pub notice: Notice? = none,
 }
   claim @comparison.elapsed <= @days * minutes_per_day
-  claim every time, frame in @comparison.face.frames { @crowding.lit[time] == frame.size }
+  claim every time, frame in @comparison.face.frames { @crowding.lit[time] == frame.values().sum() }
   claim @crowding.screen_pixels == @comparison.face.screen.pixels().size
 
 pub fn App.new(design: Design, days: Days) -> App {
@@ -157,7 +157,7 @@ pub fn App.jump_to_worst(edit self) {
   claim @has_setup_of(old self)
   claim @is_paused and @elapsed() == (old self).day() * minutes_per_day + @crowding.worst()
   claim every frame in @comparison.face.frames {
-    frame.size <= @comparison.face.frames[@time_of_day()].size
+    frame.values().sum() <= @comparison.face.frames[@time_of_day()].values().sum()
   }
 
   @jump_to(@day() * minutes_per_day + @crowding.worst())

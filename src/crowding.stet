@@ -1,7 +1,8 @@
 // Finds the minutes when too much of the screen is lit. They're the same under every pattern that
 // runs, since a shift that fits neither loses a pixel nor lands two on one.
+import ./brightness { full_brightness }
 import ./clock { TimeOfDay, minutes_per_day }
-import ./face { Face }
+import ./face { Face, total_brightness }
 
 part proofs/crowding
 
@@ -10,27 +11,30 @@ pub type Percent = Int where 0 <= it <= 100
 pub type Crowding {
   pub readonly limit: Percent,
   pub readonly screen_pixels: Size,
-  // The number of lit pixels at each time of day.
-  pub readonly lit: List<Size>,
+  // The sum of the pixels' brightnesses at each time of day.
+  pub readonly lit: List<Int>,
 }
   claim @lit.size == minutes_per_day
 
 pub fn Crowding.new(face: Face, limit: Percent) -> Crowding {
   claim result.limit == limit and result.screen_pixels == face.screen.pixels().size
-  claim every time, frame in face.frames { result.lit[time] == frame.size }
+  claim every time, frame in face.frames { result.lit[time] == frame.values().sum() }
 
   Crowding {
     limit,
     screen_pixels: face.screen.pixels().size,
-    lit: face.frames.map(frame => frame.size),
+    lit: face.frames.map(frame => total_brightness(frame)),
   }
 }
 
-pub fn Crowding.is_crowded(self, time: TimeOfDay) -> Bool {
-  // More are lit than the most whole pixels that the limit allows.
-  claim result == (@lit[time] > @screen_pixels * @limit / 100)
+// How much is lit when the whole round screen is at full brightness.
+pub fn Crowding.all_lit(self) -> Int { @screen_pixels * full_brightness }
 
-  @lit[time] * 100 > @limit * @screen_pixels
+pub fn Crowding.is_crowded(self, time: TimeOfDay) -> Bool {
+  // More is lit than if every pixel were as bright as the limit, which is 100 hundredths a percent.
+  claim result == (@lit[time] > @screen_pixels * (@limit * 100))
+
+  @lit[time] * 100 > @limit * @all_lit()
 }
 
 // Returns the time with the most lit, and the earliest of a tie.

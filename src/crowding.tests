@@ -43,3 +43,15 @@ test "the next stretch is found round the clock, and midnight doesn't split one"
 
 expect crowding_of("screen 4\nlimit 0%").next_stretch(9) is none
 expect crowding_of("screen 1\nicon at 0,0\n#").next_stretch(9) == 0
+
+test "a dimmed screen is crowded over the limit by any amount, but not at it" {
+  full = "screen 1\nlimit 25%\nicon at 0,0"
+  expect not crowding_of("{full} brightness 50%\n#\ndim to 50%").is_crowded(0)
+  expect crowding_of("{full} brightness 41%\n#\ndim to 61%").is_crowded(0)
+}
+
+test "the worst minute is the earliest of equal shares, however many pixels make them up" {
+  two = "icon at 1,1 brightness 50% during {each("01:00-02:00", "05:00-06:00")}\n##"
+  crowding = crowding_of("screen 4\n{two}\nicon at 1,2 during 03:00-04:00\n#")
+  expect crowding.worst() == if two.contains("01:00") { 60 } else { 180 }
+}

@@ -9,7 +9,13 @@ import ./screen { Point, Screen }
 pub type Frame = Map<Point, Brightness>
 
 // Returns the sum of the pixels' brightnesses.
-pub fn total_brightness(frame: Frame) -> Int { frame.values().sum(shown => Int(shown)) }
+pub fn total_brightness(frame: Frame) -> Int {
+  claim result == frame.values().sum()
+
+  var total = 0
+  for _, shown in frame { total += shown }
+  total
+}
 
 pub type Face { pub readonly screen: Screen, pub readonly frames: List<Frame> }
   claim @frames.size == minutes_per_day

@@ -36,7 +36,7 @@ pub fn show(app: App) {
 
 // Rounds up, so that a minute that's over the limit never seems to be at it.
 fn share(crowding: Crowding, time: TimeOfDay) -> Text {
-  tenths = (crowding.lit[time] * 1000).ceil_div(crowding.screen_pixels)
+  tenths = (crowding.lit[time] * 1000).ceil_div(crowding.all_lit())
   "{tenths / 10}.{tenths % 10}%"
 }
 

@@ -63,3 +63,8 @@ test "one crowded minute is one red column, and the marker is at the time of day
 test "a crowded minute shows at either edge of a column" {
   expect_chart(each(0, 59, 60, 1439), each(59, 60), 24)
 }
+
+test "the chart's bars go by brightness, though the same pixel is lit all day" {
+  text = "screen 1\nlimit 50%\nicon at 0,0\n#\ndim to 10% during 00:00-12:00\ndim to 50% during 12:00-18:00"
+  expect charted(crowding_of(text), 0, 4) == [('┃', false), ('▁', false), ('▄', false), ('█', true)]
+}

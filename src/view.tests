@@ -555,3 +555,24 @@ test "dimming cools thick digits, which small shifts don't" {
   expect line_with(shown, "▸").ends_with("peak 3,555 min 35% wear 18% cooler than still")
   expect hottest(shown)[0] == "10,36 3,555"
 }
+
+expect Preview.new(twice_dimmed, days: 1).press("e").contains("Worst 07:00")
+
+// The first icon has more pixels, and the second has more light.
+const wide_or_bright = """
+  screen 9
+  limit 10%
+  icon at 3,3 brightness 50% during 01:00-02:00
+    ###
+    ###
+    ###
+  icon at 1,4 during 03:00-03:30
+    #######
+  """
+
+test "the share that's lit, the worst minute and the crowded ones go by brightness" {
+  var preview = Preview.new(wide_or_bright, days: 1)
+  expect line_with(preview.press("s{right.repeat(60)}"), "Worst")
+    == "Lit 6.6% Worst 03:00, 10.2% Over 10%: 30 min/day, 0 so far"
+  expect preview.press(each("sw", "sn")).contains("Day 1 of 1, 03:00")
+}
