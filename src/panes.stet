@@ -4,6 +4,7 @@ import extra/tui { Style }
 import ./app { App }
 import ./clock
 import ./face { Face }
+import ./gray
 import ./heat
 import ./pattern { Rejection }
 import ./picture { Ink }
@@ -11,8 +12,7 @@ import ./screen { Point }
 import ./wear { Wear, full_wear, whole_minutes }
 
 const heading = Style { bold: true }
-const lit = Ink { color: :numbered(231), strength: 1 }
-const pushed_off = Ink { color: :numbered(196), strength: 2 }
+const pushed_off = Ink { color: :numbered(196), strength: gray.white.strength + 1 }
 
 const gap = 2
 const sidebar_columns = 18
@@ -87,12 +87,15 @@ fn pane(title: Str, face: Face, room: Room, ink_of: fn(Point) -> Ink) {
 
 fn face_pane(app: App, wear: Wear, room: Room) {
   shift = wear.pattern.shift_at(app.elapsed())
-  shifted = Set.of(wear.face.frames[app.time_of_day()].map((pixel, _) => pixel.plus(shift)))
-  pane("Face, shifted {shift}", wear.face.value, room, pixel => if shifted.has(pixel) {
-    lit
-  } else {
-    picture.unlit
-  })
+  shifted = Map.of_pairs(
+    wear.face.frames[app.time_of_day()].map((pixel, shown) => (pixel.plus(shift), shown))
+  )
+  pane(
+    "Face, shifted {shift}",
+    wear.face.value,
+    room,
+    pixel => gray.ink(shifted.get(pixel) else return picture.unlit),
+  )
 }
 
 fn heat_pane(wear: Wear, total_minutes: Size, room: Room) {
@@ -107,8 +110,8 @@ fn heat_pane(wear: Wear, total_minutes: Size, room: Room) {
 // Shows the face unshifted, since the pixels to look at would otherwise be out of sight.
 fn rejection_pane(face: Face, reason: Rejection, room: Room) {
   pane("Face at {clock.format(reason.time)}", face, room, pixel => {
-    if not face.frames[reason.time].has(pixel) { return picture.unlit }
-    if face.screen.has(pixel.plus(reason.shift)) { lit } else { pushed_off }
+    shown = face.frames[reason.time].get(pixel) else return picture.unlit
+    if face.screen.has(pixel.plus(reason.shift)) { gray.ink(shown) } else { pushed_off }
   })
 }
 

@@ -7,14 +7,15 @@ import ./screen { Screen }
 // pixel that's drawn in the wrong place, or for the wrong minute, shows.
 const lopsided = """
   screen 9
-  icon at 3,2
+  dim to 9% during 23:30-00:10
+  icon at 3,2 brightness 35%
     ##
     #.
   icon at 3,3 during 06:00-23:58
     ###
   icon at 5,5 during 23:00-00:03
     #
-  icon at 4,6 during 07:30-07:31
+  icon at 4,6 brightness 70% during 07:30-07:31
     ##
   pattern hop every 7: 0,0 2,1 -1,2
   pattern sink every 1: 0,0 -3,2
@@ -25,24 +26,34 @@ const hop = 4
 const sink = 5
 const run_minutes = 2880
 
-fn model_frame(time: Int) -> Set<(Int, Int)> {
-  var frame = Set.of([(3, 2), (4, 2), (3, 3)])
-  if 360 <= time < 1438 { frame.extend([(4, 3), (5, 3)]) }
-  if time >= 1380 or time < 3 { frame.add((5, 5)) }
-  if time == 450 { frame.extend([(4, 6), (5, 6)]) }
+// Returns each lit pixel's brightness, out of 10,000.
+fn model_frame(time: Int) -> Map<(Int, Int), Int> {
+  dim = if time >= 1410 or time < 10 { 9 } else { 100 }
+  var frame = Map.of([(3, 2), (4, 2), (3, 3)], pixel => (pixel, 35 * dim))
+  if 360 <= time < 1438 {
+    for x in 3..=5 { frame[(x, 3)] = 100 * dim }
+  }
+
+  if time >= 1380 or time < 3 { frame[(5, 5)] = 100 * dim }
+  if time == 450 {
+    for x in 4..=5 { frame[(x, 6)] = 70 * dim }
+  }
+
   frame
 }
 
 // Returns the pixels that are lit at this minute of the run, under `hop`.
-fn model_lit(minute: Int) -> List<Point> {
+fn model_lit(minute: Int) -> Map<Point, Int> {
   (right, down) = [(0, 0), (2, 1), (-1, 2)][minute / 7 % 3]
-  model_frame(minute % 1440).map(((x, y)) => Point { x: x + right, y: y + down })
+  Map.of_pairs(
+    model_frame(minute % 1440).map(((x, y), shown) => (Point { x: x + right, y: y + down }, shown))
+  )
 }
 
 fn model_wear(elapsed: Int) -> Map<Point, Int> {
   var wear = Map<Point, Int>()
   for minute in 0..elapsed {
-    for pixel in model_lit(minute) { wear.increment(pixel) }
+    for pixel, shown in model_lit(minute) { wear.get_or_insert(pixel, 0) += shown }
   }
 
   wear
@@ -93,19 +104,24 @@ const white = Color.numbered(231)
 const dark = Color.numbered(234)
 const red = Color.numbered(196)
 
+fn face_color(shown: Int?) -> Color {
+  match shown {
+    none => dark
+    some(10_000) => white
+    some(less) => gray.ink(less).color
+  }
+}
+
 // These have every shift and every icon, on both days, and the two ends of the run.
 fn some_minute() -> Int {
   each(0, 7, 14, 450, 1439, 1440, 1442, 1890, 2879, run_minutes)
 }
 
-test "the face is drawn where its wear is counted" {
+test "the face is drawn where its wear is counted, and as brightly" {
   (minute, zoom) = (some_minute(), each(1, 3))
   shown = model_lit(minute)
-  expect wrong_pixels(drawn(hop, minute, zoom), 0, zoom, pixel => if shown.has(pixel) {
-    white
-  } else {
-    dark
-  }) == []
+  expect wrong_pixels(drawn(hop, minute, zoom), 0, zoom, pixel => face_color(shown.get(pixel)))
+    == []
 }
 
 expect drawn(hop, 1449, 3).text().contains("Face, shifted 0,0")
@@ -118,7 +134,7 @@ test "each pixel of the heat map has the color of its own wear" {
     drawn(hop, minute, zoom),
     9 * zoom + 2,
     zoom,
-    pixel => heat.ink(wear.get(pixel) else 0, run_minutes).color,
+    pixel => heat.ink(wear.get(pixel) else 0, run_minutes * 10_000).color,
   ) == []
 }
 
@@ -139,12 +155,12 @@ fn swatches(frame: tui.Frame, from: Size, to: Size) -> List<(Text, Color)> {
 test "the six hottest pixels are listed in order, in their colors on the heat map" {
   minute = some_minute()
   hottest = model_wear(minute)
-    .map((pixel, minutes) => (pixel, minutes))
-    .sorted_by(((pixel, minutes)) => (-minutes, pixel.y, pixel.x))
+    .map((pixel, amount) => (pixel, amount))
+    .sorted_by(((pixel, amount)) => (-amount, pixel.y, pixel.x))
   expect swatches(drawn(hop, minute), 1, 7) == hottest.first_items(6).map(
-    ((pixel, minutes)) => (
-      "{pixel.x},{pixel.y} {minutes.with_commas()}",
-      heat.ink(minutes, run_minutes).color,
+    ((pixel, amount)) => (
+      "{pixel.x},{pixel.y} {(amount / 10_000).with_commas()}",
+      heat.ink(amount, run_minutes * 10_000).color,
     )
   )
 }
@@ -164,7 +180,7 @@ test "a rejection is pictured at its own time, with just the pixels that it push
   frame = drawn(sink, each(0, 1000), zoom)
   expect wrong_pixels(frame, 0, zoom, pixel => {
     if (pixel.x, pixel.y) == (4, 6) { return red }
-    if model_frame(450).has((pixel.x, pixel.y)) { white } else { dark }
+    face_color(model_frame(450).get((pixel.x, pixel.y)))
   }) == []
 }
 

@@ -1,0 +1,19 @@
+// The grays that show a pixel's brightness on the face.
+import ./brightness { Brightness, full_brightness }
+import ./picture { Ink }
+
+// The terminal's colors from this one to 255 are ever lighter grays. The darker ones before it are
+// too like an unlit pixel.
+const darkest = 240
+const grays = 256 - darkest
+
+// Only full brightness is white.
+pub const white = Ink { color: :numbered(231), strength: grays + 1 }
+
+pub fn ink(shown: Brightness) -> Ink {
+  if shown == full_brightness { return white }
+
+  // The square root gives the dim end more shades, as the eye does.
+  shade = (shown * grays * grays / full_brightness).isqrt()
+  Ink { color: :numbered(u8(darkest + shade)), strength: shade + 1 }
+}

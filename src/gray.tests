@@ -1,0 +1,33 @@
+import extra/tui
+
+// Returns the red, green and blue of one of a terminal's grays, from 0 to 255.
+fn lightness(ink: Ink) -> Int {
+  match ink.color {
+    :numbered(231) => 255
+    :numbered(number) if number >= 232 => 8 + 10 * (Int(number) - 232)
+    else => panic("it isn't a gray")
+  }
+}
+
+test "a brighter pixel never looks darker, and is the stronger one in a cell that it's lighter in" {
+  for shown in 1..full_brightness {
+    (dimmer, brighter) = (ink(shown), ink(shown + 1))
+    expect lightness(dimmer) <= lightness(brighter)
+    expect (brighter.strength - dimmer.strength).sign()
+      == (lightness(brighter) - lightness(dimmer)).sign()
+  }
+}
+
+fn in_16_colors(ink: Ink) -> Text {
+  tui.format_runs([tui.Run { text: "█", style: tui.Style { color: ink.color } }], :ansi16)
+}
+
+test "the dimmest pixel is plainly lighter than an unlit one, even in 16 colors" {
+  expect lightness(ink(1)) >= lightness(picture.unlit) + 60 and ink(1).strength > 0
+  expect in_16_colors(ink(1)) != in_16_colors(picture.unlit)
+}
+
+test "the usual levels look different" {
+  shown: List<Brightness> = [1, 100, 1000, 2500, 5000, 7500, 9999, 10_000]
+  expect shown.map(each => lightness(ink(each))) == [88, 98, 138, 168, 198, 218, 238, 255]
+}
