@@ -20,6 +20,9 @@ pub type Days = Int where 1 <= it <= 365
 pub type Notice = help | reloaded | not_reloaded(Text)
 
 pub type App {
+  // This is as it was loaded, whichever view is on.
+  pub readonly design: Design,
+  pub readonly is_undimmed: Bool,
   pub readonly comparison: Comparison,
   pub readonly crowding: Crowding,
   pub readonly days: Days,
@@ -28,26 +31,42 @@ pub type App {
   pub readonly is_paused: Bool = false,
   pub notice: Notice? = none,
 }
+  claim runs(@comparison, @design, @is_undimmed) and @crowding.limit == @design.limit
   claim @comparison.elapsed <= @days * minutes_per_day
   claim every time, frame in @comparison.face.frames { @crowding.lit[time] == frame.values().sum() }
   claim @crowding.screen_pixels == @comparison.face.screen.pixels().size
 
-pub fn App.new(design: Design, days: Days) -> App {
+pub fn App.new(design: Design, days: Days, is_undimmed: Bool = false) -> App {
   claim result.shows(design) and result.days == days and result.elapsed() == 0
+  claim result.is_undimmed == is_undimmed
 
+  face = if is_undimmed { Frozen.of(design.face.undimmed()) } else { design.face }
   App {
-    comparison: Comparison.new(design.face, design.patterns),
-    crowding: Crowding.new(design.face.value, design.limit),
+    design,
+    is_undimmed,
+    comparison: Comparison.new(face, design.patterns),
+    crowding: Crowding.new(face.value, design.limit),
     days,
   }
 }
 
-// The face, the limit and the patterns are all this design's.
+// The face, the limit and the patterns are all this design's, in the view that's on.
 pub spec fn App.shows(self, design: Design) -> Bool {
-  identical(@comparison.face, design.face)
+  identical(@design, design)
+    and runs(@comparison, design, @is_undimmed)
     and @crowding.limit == design.limit
-    and @comparison.trials.size == design.patterns.size
-    and every index, trial in @comparison.trials { trial.pattern() == design.patterns[index] }
+}
+
+pub spec fn runs(comparison: Comparison, design: Design, is_undimmed: Bool) -> Bool {
+  has_face = if is_undimmed {
+    comparison.face.is_undimmed_of(design.face.value)
+  } else {
+    identical(comparison.face, design.face)
+  }
+
+  has_face
+    and comparison.trials.size == design.patterns.size
+    and every index, trial in comparison.trials { trial.pattern() == design.patterns[index] }
 }
 
 // Nothing differs, except perhaps the notice.
@@ -55,10 +74,12 @@ pub spec fn App.is_same_run(self, other: App) -> Bool {
   identical(self, App { ..other, notice: @notice })
 }
 
-// The face, the limit, the patterns and the run's length are the same, though the minute may not
-// be.
+// The design, the view, the face, the limit, the patterns and the run's length are the same, though
+// the minute may not be.
 pub spec fn App.has_setup_of(self, other: App) -> Bool {
-  identical(@comparison.face, other.comparison.face)
+  identical(@design, other.design)
+    and @is_undimmed == other.is_undimmed
+    and identical(@comparison.face, other.comparison.face)
     and @crowding.limit == other.crowding.limit
     and @days == other.days
     and @comparison.trials.size == other.comparison.trials.size
@@ -142,6 +163,17 @@ pub fn App.slow_down(edit self) {
   @speed = Speed.all.get(Int(@speed) - 1) else @speed
 }
 
+// Changes between the dimmed and the undimmed view, and counts the wear so far again.
+pub fn App.switch_view(edit self) {
+  claim @shows(old @design) and @is_undimmed != old @is_undimmed
+  claim @elapsed() == (old self).elapsed() and @days == old @days
+  claim @speed == old @speed and @is_paused == old @is_paused and @selected == old @selected
+
+  var fresh = App.new(@design, @days, not @is_undimmed)
+  fresh.comparison.seek(@elapsed())
+  self = App { ..fresh, selected: @selected, speed: @speed, is_paused: @is_paused, notice: @notice }
+}
+
 // Pauses at this minute of the run. There's nothing before the start or after the end to go to.
 pub fn App.jump_to(edit self, minute: Int) {
   claim @is_paused and @has_setup_of(old self)
@@ -199,6 +231,7 @@ pub spec fn App.is_reload_of(self, before: App, design: Design) -> Bool {
     and @days == before.days
     and @speed == before.speed
     and @is_paused == before.is_paused
+    and @is_undimmed == before.is_undimmed
     and if design.patterns.any(pattern => pattern.name == watched) {
       @trial().pattern().name == watched
     } else {
@@ -212,7 +245,7 @@ pub fn App.reload(edit self, design: Design) {
   claim @is_reload_of(old self, design)
 
   watched = design.patterns.find_where(pattern => pattern.name == @trial().pattern().name)
-  var fresh = App.new(design, @days)
+  var fresh = App.new(design, @days, @is_undimmed)
   fresh.comparison.seek(@elapsed())
   self = App {
     ..fresh,

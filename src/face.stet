@@ -1,6 +1,6 @@
 // A whole face: the pixels that are lit at each minute of the day, and how brightly, before any
 // shift.
-import ./brightness { Brightness, Dim, Level, dimmed_to }
+import ./brightness { Brightness, Dim, Level, dimmed_to, full_brightness }
 import ./clock { TimeOfDay, minutes_per_day }
 import ./element { Element }
 import ./screen { Point, Screen }
@@ -55,6 +55,26 @@ pub fn Face.new(screen: Screen, elements: [Element], dims: [Dim] = []) -> Face {
   }
 
   Face { screen, frames }
+}
+
+// This face lights the same pixels as the other at every time, and all at full brightness.
+pub spec fn Face.is_undimmed_of(self, other: Face) -> Bool {
+  @screen == other.screen and every time, frame in @frames {
+    (every pixel: Point { frame.has(pixel) == other.frames[time].has(pixel) })
+      and every _, shown in frame { shown == full_brightness }
+  }
+}
+
+pub fn Face.undimmed(self) -> Face {
+  claim result.is_undimmed_of(self)
+
+  var frames = copy @frames
+  for edit frame in frames { undim(edit frame) }
+  Face { screen: @screen, frames }
+}
+
+fn undim(edit frame: Frame) {
+  for _, edit shown in frame { shown = full_brightness }
 }
 
 pub spec fn is_covered(elements: [Element], time: TimeOfDay, pixel: Point) -> Bool {

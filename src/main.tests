@@ -55,6 +55,21 @@ test "a design that's missing or wrong is reported before the terminal is touche
   ]
 }
 
+test "a wrong brightness or dim is reported with its line" {
+  run_as_written()
+  icon = "icon at 4,4 brightness"
+  line = each(
+    "{icon} 0%\n#",
+    "{icon} 101%\n#",
+    "{icon} 50\n#",
+    "{icon} 12.5%\n#",
+    "dim to 0%",
+    "dim 50%",
+  )
+  Fs.files["my.face"] = copy "screen 9\n{line}".bytes
+  expect main() == 1 and Log.lines[0].starts_with("wear: my.face: line 2: expected")
+}
+
 test "--days sets the length of the run" {
   run_as_written()
   Env.arguments = ["my.face", "--days", "30"]

@@ -23,6 +23,7 @@ const keys = [
   ("w", "jump to the day's worst minute"),
   ("n", "jump to the next time too much is lit"),
   ("s e", "jump to the start or the end of the run"),
+  ("b", "turn brightness and dimming off or on"),
   ("r", "reload the design"),
   ("q", "quit"),
 ]
@@ -57,6 +58,7 @@ fn handle_keys(edit app: App, path: Path) {
   if ui.is_pressed(:char('e')) { app.jump_to(app.total_minutes()) }
   if ui.is_pressed(:char('w')) { app.jump_to_worst() }
   if ui.is_pressed(:char('n')) { app.jump_to_next_crowded() }
+  if ui.is_pressed(:char('b')) { app.switch_view() }
   if ui.is_pressed(:char('r')) { reload(edit app, path) }
   if ui.is_pressed(:char('?')) { app.notice = :help }
   if ui.is_pressed(:char('q')) { ui.quit() }
@@ -113,5 +115,8 @@ fn clock_line(app: App) {
     ui.label("Day {app.day() + 1} of {app.days}, {time}", style: bold, width: :fixed(21))
     ui.label("{state}, {app.speed.title}", width: :fixed(19))
     ui.progress_bar(app.elapsed(), app.total_minutes(), style: dim)
+    if app.is_undimmed {
+      ui.label("undimmed", style: Style { color: :yellow, bold: true })
+    }
   })
 }

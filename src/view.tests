@@ -1,4 +1,5 @@
 import system { FakeDisk }
+import ./brightness { Level }
 import ./design
 import ./heat
 import ./screen { Diameter }
@@ -39,6 +40,7 @@ fn Preview.wait(edit self, time: Duration) -> Text {
 }
 
 const left = "\x1b[D"
+const up = "\x1b[A"
 const down = "\x1b[B"
 const right = "\x1b[C"
 
@@ -244,6 +246,7 @@ type Action =
   | start
   | end
   | reload
+  | view
   | wait
 
 table keys_for(action: Action) -> Str {
@@ -258,20 +261,34 @@ table keys_for(action: Action) -> Str {
   :start        => "s"
   :end          => "e"
   :reload       => "r"
+  :view         => "b"
   :wait         => ""
+}
+
+// Returns the same design with no `brightness` and no `dim`.
+fn without_dimming(text: Str) -> Text {
+  text.lines()
+    .filter(line => not line.starts_with("dim "))
+    .map(line => {
+      (before, some(after)) = line.cut_text(" brightness ") else return "{line}"
+      "{before}{after.cut('%').1 else panic("a brightness ends in %")}"
+    })
+    .join("\n")
 }
 
 test "whatever keys are pressed, the wear is what a minute-by-minute run leaves" (
   actions: [Action; 12],
 ) {
-  text = "screen 9\nhand minute at 4,4 length 3\nicon at 3,4 during 23:00-01:00\n###"
+  text = "screen 9\nhand minute at 4,4 length 3 brightness 33%\nicon at 3,4 during 23:00-01:00\n###\ndim to 50% during 00:03-07:00"
   save_design(text)
-  var preview = Preview.new(text), slow = App.new(design.parse(text), 2)
+  var preview = Preview.new(text)
   for action in actions {
     _ = preview.press(keys_for(action))
     _ = preview.wait(100ms)
   }
 
+  is_undimmed = actions.count(action => action == :view) % 2 == 1
+  var slow = App.new(design.parse(if is_undimmed { without_dimming(text) } else { text }), 2)
   for minute in 1..=preview.app.elapsed() { slow.jump_to(minute) }
   expect preview.app.comparison == slow.comparison
 }
@@ -281,7 +298,7 @@ const first_edition = """
   limit 0%
   icon at 3,3 during 00:00-00:02
     #
-  icon at 2,3 during 09:00-09:01
+  icon at 2,3 brightness 60% during 09:00-09:01
     ##
   pattern mine every 2: 0,1
   pattern hop every 7: 0,0 1,1
@@ -294,12 +311,14 @@ const second_edition = """
     #
   icon at 4,2 during 23:59-00:01
     #
-  icon at 3,5 during 00:05-00:06
+  dim to 90% during 12:00-13:00
+  icon at 3,5 brightness 75% during 00:05-00:06
     ##
   pattern hop every 3: 1,0 0,0
   """
 
-// Two designs, with what a model has to know about them. `hop` is the last pattern of both.
+// Two designs, with what a model has to know about them in either view. `hop` is the last pattern
+// of both.
 table Edition | text: Str      | patterns: Str                      | worst: Int | stretches: (Int, Int) {
   first       | first_edition  | "still sway orbit wander mine hop" | 540        | (0, 540)
   second      | second_edition | "still sway orbit wander hop"      | 5          | (5, 1439)
@@ -315,6 +334,7 @@ data Model {
   speed: Int = 2,
   is_paused: Bool = false,
   watched: Int = 0,
+  is_undimmed: Bool = false,
 }
 
 fn Model.names(self) -> List<Str> { @edition.patterns.words().list() }
@@ -340,6 +360,7 @@ fn Model.press(edit self, action: Action) {
       @watched = saved.patterns.words().list().find(@names()[@watched]) else 0
       @edition = saved
     }
+    :view => @is_undimmed = not @is_undimmed
     :wait => if not @is_paused { @minute = min(@minute + [1, 1, 3, 18, 72][@speed], 2880) }
   }
 }
@@ -375,9 +396,11 @@ fn expect_model_agrees(steps: [Step]) {
     expect (app.elapsed(), Int(app.speed), app.is_paused)
       == (model.minute, model.speed, model.is_paused)
     expect preview.press("").contains("▸ {model.names()[model.watched]}")
+    expect preview.press("").contains("undimmed") == model.is_undimmed
   }
 
-  var fresh = App.new(design.parse(model.edition.text), 2)
+  text = model.edition.text
+  var fresh = App.new(design.parse(if model.is_undimmed { without_dimming(text) } else { text }), 2)
   fresh.jump_to(model.minute)
   expect preview.app.comparison == fresh.comparison and preview.app.crowding == fresh.crowding
 }
@@ -462,18 +485,21 @@ test "nothing is cut off in 80 by 24 or more" (
   name_size: NameSize,
   spare_columns: Spare,
   spare_rows: Spare,
+  level: Level,
 ) {
   text = """
     screen {diameter}
     limit 0%
-    icon at {diameter / 2},{diameter / 2}
+    icon at {diameter / 2},{diameter / 2} brightness {level}%
       #
     pattern {"a".repeat(name_size)} every 1: {-(diameter / 3)},{-(diameter / 3)} 0,0
     pattern {"b".repeat(name_size)} every 1: -63,-63
     """
   size = (80 + spare_columns, 24 + spare_rows)
   var preview = Preview { app: App.new(design.parse(text), 365), session: ui.Session.new(size) }
-  for key in ["", "e", down, down, down, down, down] { expect not preview.press(key).contains("…") }
+  for key in ["", "e", down, down, down, down, down, "b", up, up, up, up, up, "?"] {
+    expect not preview.press(key).contains("…")
+  }
 }
 
 test "a rejection's picture says what room it lacks too" {
@@ -575,4 +601,83 @@ test "the share that's lit, the worst minute and the crowded ones go by brightne
   expect line_with(preview.press("s{right.repeat(60)}"), "Worst")
     == "Lit 6.6% Worst 03:00, 10.2% Over 10%: 30 min/day, 0 so far"
   expect preview.press(each("sw", "sn")).contains("Day 1 of 1, 03:00")
+}
+
+fn peak_of(shown: Str, name: Str) -> Text {
+  row = shown.lines().first_where(line => line.contains(" {name}  ") and line.contains("peak "))
+  (_, some(rest)) = (row else panic("{name} has no row")).cut_text("peak ") else panic("no peak")
+  rest.trim().cut(' ').0
+}
+
+test "b switches to plain lit minutes and back, at the same minute" {
+  var preview = Preview.new(quarter_dot, days: 1)
+  dimmed = preview.press("e")
+  shown = preview.press("b")
+  expect peak_of(shown, "still") == "1,440" and peak_of(shown, "sway") == "720"
+  expect shown.contains("24:00      finished") and shown.contains("undimmed")
+  expect preview.press("b") == dimmed and not dimmed.contains("undimmed")
+}
+
+test "the undimmed view ranks the pixels by their lit minutes" {
+  shown = Preview.new(overlapping_icons(), days: 1).press("eb")
+  expect hottest(shown) == ["3,4 1,440", "4,4 1,440", "5,4 720"]
+  expect hottest(Preview.new(night_digits, days: 7).press("e{down.repeat(3)}b"))[0] == "8,36 8,240"
+}
+
+test "the undimmed view has its own worst minute and crowded ones" {
+  var preview = Preview.new(wide_or_bright, days: 1)
+  expect preview.press("b").contains("Worst 01:00, 13.1%  Over 10%: 90 min/day")
+  expect preview.press(each("sw", "sn")).contains("Day 1 of 1, 01:00")
+}
+
+const faintest_dot = "screen 9\ndim to 1%\nicon at 0,4 brightness 1%\n#"
+
+test "the dimmest pixel shows, and a pattern that pushes it off is rejected in both views" {
+  shown = Preview.new(faintest_dot, days: 1).press(each("", "b"))
+  expect shown.lines()[8].starts_with("███")
+  expect line_with(shown, "sway") == "sway rejected: shift -1,0 pushes pixel 0,4 off the screen"
+}
+
+test "below its top line, the undimmed view is the screen of a design with no dimming" {
+  text = each(twice_dimmed, wide_or_bright, faintest_dot)
+  var preview = Preview.new(text), plain = Preview.new(without_dimming(text))
+  _ = preview.press("b")
+  for key in ["", "w", down, "n", "e", left] {
+    _ = preview.press(key)
+    _ = plain.press(key)
+    expect preview.frame().runs()[1..] == plain.frame().runs()[1..]
+  }
+}
+
+test "a reload keeps the undimmed view, and the dimmed one is then the new design's" {
+  var preview = Preview.new(quarter_dot, days: 1)
+  _ = preview.press("eb")
+  save_design(quarter_dot.replace("25%", "50%"))
+  shown = preview.press("r")
+  expect shown.contains("undimmed") and peak_of(shown, "still") == "1,440"
+  expect peak_of(preview.press("b"), "still") == "720"
+}
+
+test "a wrong brightness or dim changes nothing but the notice" {
+  var preview = Preview.new(quarter_dot, days: 1)
+  before = preview.press(each("e", "eb"))
+  icon = "icon at 3,3 brightness"
+  line = each(
+    "{icon} 0%\n#",
+    "{icon} 101%\n#",
+    "{icon} 50\n#",
+    "{icon} 12.5%\n#",
+    "dim to 0%",
+    "dim 50%",
+  )
+  save_design("{quarter_dot}\n{line}")
+  expect preview.press("r").contains("my.face: line 4: expected")
+  expect preview.press("\x1b") == before
+}
+
+test "the list of keys has b, and only the undimmed view says so, even behind a dialog" {
+  expect Preview.new(dot_face).press("?").contains("b      turn brightness and dimming off or on")
+  key = each("?", "r")
+  expect not Preview.new(dot_face).press(key).contains("undimmed")
+  expect Preview.new(dot_face, (80, each(8, 24))).press("b{key}").contains("undimmed")
 }
