@@ -27,14 +27,11 @@ pub fn Crowding.new(face: Face, limit: Percent) -> Crowding {
   }
 }
 
-// How much is lit when the whole round screen is at full brightness.
-pub fn Crowding.all_lit(self) -> Int { @screen_pixels * full_brightness }
-
 pub fn Crowding.is_crowded(self, time: TimeOfDay) -> Bool {
-  // More is lit than if every pixel were as bright as the limit, which is 100 hundredths a percent.
+  // More is lit than if every pixel were as bright as the limit. A percent is 100 of a Brightness.
   claim result == (@lit[time] > @screen_pixels * (@limit * 100))
 
-  @lit[time] * 100 > @limit * @all_lit()
+  i128(@lit[time]) * 100 > i128(@limit) * @screen_pixels * full_brightness
 }
 
 // Returns the time with the most lit, and the earliest of a tie.

@@ -118,25 +118,35 @@ fn draw_frame(screen: Screen, elements: [Element], dim: Level, time: TimeOfDay) 
 
   var frame = Frame()
   for index, element in elements {
-    // The prover can do without these two invariants, but only by its longer search.
+    // The prover can do without this invariant, but only by its longer search.
     invariant every pixel: Point {
       frame.has(pixel) == any done in 0..index { elements[done].pixels(time).has(pixel) }
     }
 
-    spec before = frame
-    pixels = element.pixels(time)
-    own: Brightness = element.brightness * dim
-    for drawn, pixel in pixels {
-      // What's lit is what was before this element, and its pixels so far.
-      invariant every other: Point {
-        frame.has(other) == (before.has(other) or pixels[..drawn].has(other))
-      }
-
-      if not screen.has(pixel) { fail OffScreen { element: index, time, pixel } }
-      edit shown = frame.get_or_insert(pixel, own)
-      shown = max(shown, own)
+    invariant every pixel, shown in frame {
+      screen.has(pixel) and is_brightest(elements[..index], dim, time, pixel, shown)
     }
+
+    pixels = element.pixels(time)
+    if pixels.first_where(pixel => not screen.has(pixel)) is some(pixel) {
+      fail OffScreen { element: index, time, pixel }
+    }
+
+    light(edit frame, pixels, element.brightness * dim)
   }
 
   frame
+}
+
+// Makes these pixels at least this bright.
+fn light(edit frame: Frame, pixels: [Point], least: Brightness) {
+  claim every pixel: Point {
+    before = (old frame).get(pixel)
+    frame.get(pixel) == if pixels.has(pixel) { max(before else least, least) } else { before }
+  }
+
+  for pixel in pixels {
+    edit shown = frame.get_or_insert(pixel, least)
+    shown = max(shown, least)
+  }
 }

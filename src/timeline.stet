@@ -2,6 +2,7 @@
 import extra/term_ui as ui
 import extra/tui { Frame, Style }
 import ./app { App }
+import ./brightness { full_brightness }
 import ./clock { TimeOfDay, minutes_per_day }
 import ./crowding { Crowding }
 
@@ -36,7 +37,7 @@ pub fn show(app: App) {
 
 // Rounds up, so that a minute that's over the limit never seems to be at it.
 fn share(crowding: Crowding, time: TimeOfDay) -> Text {
-  tenths = (crowding.lit[time] * 1000).ceil_div(crowding.all_lit())
+  tenths = (crowding.lit[time] * 1000).ceil_div(crowding.screen_pixels * full_brightness)
   "{tenths / 10}.{tenths % 10}%"
 }
 
