@@ -27,21 +27,8 @@ pub type Face { pub readonly screen: Screen, pub readonly frames: List<Frame> }
 pub data OffScreen { element: Size, time: TimeOfDay, pixel: Point }
 
 pub fn Face.new(screen: Screen, elements: [Element], dims: [Dim] = []) -> Face {
-  // A pixel is lit exactly when some element covers it.
   claim if succeeds {
-    result.screen == screen and every time in 0..minutes_per_day {
-      every pixel: Point {
-        result.frames[time].has(pixel) == is_covered(elements, time, pixel)
-      }
-    }
-  }
-
-  claim if succeeds {
-    every time, frame in result.frames {
-      every pixel, shown in frame {
-        is_brightest(elements, dimmed_to(dims, time), time, pixel, shown)
-      }
-    }
+    result.screen == screen and result.is_drawn_from(elements, dims)
   }
 
   // Only a face that does reach off the screen is refused, and the element that's blamed does so.
@@ -55,6 +42,18 @@ pub fn Face.new(screen: Screen, elements: [Element], dims: [Dim] = []) -> Face {
   }
 
   Face { screen, frames }
+}
+
+// A pixel is lit exactly when some element covers it, and is as bright as the brightest that does.
+pub spec fn Face.is_drawn_from(self, elements: [Element], dims: [Dim]) -> Bool {
+  every time in 0..minutes_per_day {
+    (every pixel: Point {
+      @frames[time].has(pixel) == is_covered(elements, time, pixel)
+    })
+      and every pixel, shown in @frames[time] {
+        is_brightest(elements, dimmed_to(dims, time), time, pixel, shown)
+      }
+  }
 }
 
 // This face lights the same pixels as the other at every time, and all at full brightness.

@@ -1,3 +1,4 @@
+import arrays
 import ./brightness { Dim, Level }
 import ./element { Element }
 
@@ -123,4 +124,26 @@ test "a jump over many cycles agrees with a plain count" {
   wear.seek(25_001)
   expect Map.of(wear.hottest(), hot => (hot.pixel, hot.amount))
     == model_counts(elements, dims, pattern, 25_001)
+}
+
+test "turning down an element or a dim, or adding a dim, adds to no pixel's wear" (
+  levels: [(Level, Level); 4],
+  dim_levels: [(Level, Level); 2],
+  nudges: [(Nudge, Nudge); 3],
+  stop: Stop,
+) {
+  pattern = pattern_of(7, nudges.map(((x, y)) => (Int(x), Int(y))))
+  var before = wear_of(
+    analog_at(arrays.map(levels, pair => max(pair.0, pair.1))),
+    pattern,
+    dims_at(arrays.map(dim_levels, pair => max(pair.0, pair.1)))[..1],
+  )
+  var after = wear_of(
+    analog_at(arrays.map(levels, pair => min(pair.0, pair.1))),
+    pattern,
+    dims_at(arrays.map(dim_levels, pair => min(pair.0, pair.1))),
+  )
+  before.seek(stop)
+  after.seek(stop)
+  expect round.pixels().all(pixel => after.amount_at(pixel) <= before.amount_at(pixel))
 }

@@ -1,0 +1,102 @@
+// What a change of brightness can and can't do, from a design's lines to its wear. Each rule
+// compares two designs that have the same shapes.
+import ../brightness { Dim, dimmed_to }
+import ../clock { TimeOfDay, minutes_per_day }
+import ../element { Element }
+import ../face { Face }
+import ../pattern { Pattern }
+import ../screen { Point }
+import ../wear { worn }
+
+// A design's elements and dims, and the face that they draw.
+pub data Drawn { elements: List<Element>, dims: List<Dim>, face: Face }
+
+// The two differ at most in their elements' brightness and in their dims.
+pub spec fn have_same_shapes(one: Drawn, other: Drawn) -> Bool {
+  one.face.is_drawn_from(one.elements, one.dims)
+    and other.face.is_drawn_from(other.elements, other.dims)
+    and one.face.screen == other.face.screen
+    and one.elements.size == other.elements.size
+    and every index, element in one.elements {
+      identical(other.elements[index], Element {
+        ..element,
+        brightness: other.elements[index].brightness,
+      })
+    }
+}
+
+// Elements may have been turned down, and dims may have been lowered, lengthened or added.
+pub spec fn is_dimmer(after: Drawn, before: Drawn) -> Bool {
+  have_same_shapes(after, before)
+    and (every index, element in after.elements {
+      element.brightness <= before.elements[index].brightness
+    })
+    and every time in 0..minutes_per_day {
+      every dim in before.dims {
+        if dim.applies_at(time) {
+          any lower in after.dims { lower.applies_at(time) and lower.level <= dim.level }
+        }
+      }
+    }
+}
+
+pub proof fn dimming_never_adds_wear(
+  after: Drawn,
+  before: Drawn,
+  pattern: Pattern,
+  pixel: Point,
+  elapsed: Int,
+) {
+  require is_dimmer(after, before)
+  claim worn(after.face, pattern, pixel, elapsed) <= worn(before.face, pattern, pixel, elapsed)
+
+  if elapsed > 0 {
+    dimming_never_adds_wear(after, before, pattern, pixel, elapsed - 1)
+    no_pixel_is_brighter(after, before, (elapsed - 1) % minutes_per_day)
+  }
+}
+
+proof fn no_pixel_is_brighter(after: Drawn, before: Drawn, time: TimeOfDay) {
+  require is_dimmer(after, before)
+  claim every pixel, shown in after.face.frames[time] {
+    before.face.frames[time].get(pixel) is some(was) and shown <= was
+  }
+
+  same_pixels_are_lit(after, before, time)
+  prove dimmed_to(after.dims, time) <= dimmed_to(before.dims, time)
+}
+
+proof fn same_pixels_are_lit(one: Drawn, other: Drawn, time: TimeOfDay) {
+  require have_same_shapes(one, other)
+  claim every index, element in one.elements {
+    element.pixels(time) == other.elements[index].pixels(time)
+  }
+
+  claim every pixel: Point {
+    one.face.frames[time].has(pixel) == other.face.frames[time].has(pixel)
+  }
+}
+
+pub proof fn same_patterns_are_rejected(one: Drawn, other: Drawn, pattern: Pattern) {
+  require have_same_shapes(one, other)
+  claim pattern.fits(one.face) == pattern.fits(other.face)
+
+  prove every time in 0..minutes_per_day {
+    every pixel: Point {
+      one.face.frames[time].has(pixel) == other.face.frames[time].has(pixel)
+    }
+  } by {
+    same_pixels_are_lit(one, other, time)
+  }
+}
+
+// The undimmed view has the face of the same design with no `brightness` and no `dim`.
+pub proof fn undimmed_face_is_plain(dimmed: Drawn, plain: Drawn, shown: Face, time: TimeOfDay) {
+  require have_same_shapes(dimmed, plain) and shown.is_undimmed_of(dimmed.face)
+  require plain.dims.is_empty() and every element in plain.elements { element.brightness == 100 }
+  claim every pixel: Point {
+    shown.frames[time].get(pixel) == plain.face.frames[time].get(pixel)
+  }
+
+  same_pixels_are_lit(dimmed, plain, time)
+}
