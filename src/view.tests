@@ -681,3 +681,13 @@ test "the list of keys has b, and only the undimmed view says so, even behind a 
   expect not Preview.new(dot_face).press(key).contains("undimmed")
   expect Preview.new(dot_face, (80, each(8, 24))).press("b{key}").contains("undimmed")
 }
+
+const night_example = embed "../examples/night.face"
+
+test "the dimmed example fits in 80 by 24, under every pattern and in both views" {
+  var preview = Preview.new(night_example.utf8_lossy(), days: 7)
+  for key in ["e", down, down, down, "b", up, up, up] {
+    shown = preview.press(key)
+    expect shown.contains("Face, shifted") and not shown.contains("…")
+  }
+}

@@ -37,6 +37,14 @@ try:
     press(b"r", b"Reloaded")
     press(b"w", b"peak 524,160 min")
     press(b"s", b"no wear yet")
+
+    # A day is then worth 900 minutes at 99% and 540 at 33%, which is 1,069.2.
+    with open("full.face", "a") as design:
+        print("dim to 99%\ndim to 33% during 22:00-07:00", file=design)
+    press(b"re", b"390,258")
+    press(b"b", b"525,600")
+    press(b"r ", b"playing")
+    press(b"eb", b"390,258")
     press(b"q", b"\x1b[?1049l")  # The program leaves the alternate screen.
     assert program.wait(20) == 0
 finally:
