@@ -26,8 +26,8 @@ None.
   off a pixel that's lit at any time of day, even if the two never meet in the preview's own run.
 - Only the screen's size is limited. The file is read whole, even if it never ends, and patterns can be
   as many and as long as they like. With the largest screen nearly all lit, the program needs about
-  600 MB to reload. There, `e`, `r` or `b` at the end of 365 days holds up the keys for about 7 seconds
-  for each pattern that doesn't come round with the clock in that time.
+  700 MB to reload, or 1.2 GB in the undimmed view. There, `e`, `r` or `b` at the end of 365 days holds
+  up the keys for about 7 seconds for each pattern that doesn't come round with the clock in that time.
 - The percentage after `brightness` or `dim to` is digits alone, with no sign.
 - A pixel is on the screen if its center is inside the circle. A design that lights one outside it,
   before any shift, is refused with its line and the time.

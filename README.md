@@ -1,15 +1,16 @@
 # Watch Face Wear Preview
 
-Plays an always-on watch face through accelerated days, beside a heat map of how long each pixel has
-been lit. It lists the hottest pixels, charts the times when too much is lit, and runs several
+Plays an always-on watch face through accelerated days, beside a heat map of how much each pixel has
+worn. It lists the hottest pixels, charts the times when too much is lit, and runs several
 patterns for nudging the face around side by side.
 
     stet build
     tmp/main examples/runner.face
+    tmp/main examples/night.face
     tmp/main examples/pilot.face --days 30
 
-A run is 7 days, or from 1 to 365 with `--days`. It needs a color terminal. The first example fits in
-80 by 24, and the second in 104 by 31.
+A run is 7 days, or from 1 to 365 with `--days`. It needs a color terminal. The first two examples
+fit in 80 by 24, and the third in 104 by 31. `night.face` is the one that's dimmed.
 
 | Key | |
 |-|-|
@@ -17,20 +18,30 @@ A run is 7 days, or from 1 to 365 with `--days`. It needs a color terminal. The 
 | `+` `-` | Change the speed, from a minute to a day each second |
 | ← → | Step a minute back or forward |
 | ↑ ↓ | Choose the pattern to watch |
-| `w` | Jump to the worst minute, which has the most lit |
+| `w` | Jump to the worst minute, which has the highest share lit |
 | `n` | Jump to the next time that too much is lit |
 | `s` `e` | Jump to the start or the end of the run |
+| `b` | Switch to the undimmed view, or back |
 | `r` | Reload the design |
 | `?` `q` | List the keys, or quit |
 
-Each pattern's row shows its *peak*, which is the lit minutes of its hottest pixel. Lower is better.
+A minute at full brightness is a minute of *wear*, and a minute at 25% is a quarter of one. Each
+pattern's row shows its *peak*, which is the wear of its hottest pixel, in whole minutes and as a share
+of the minutes so far. Lower is better.
+
+The *share that's lit* is the sum of the pixels' brightnesses, out of the whole round screen at full
+brightness.
+
+The *undimmed view* is the same design with no `brightness` and no `dim`. There a pixel's wear is its
+plain lit minutes, so `b` shows what the dimming gains.
 
 ## A design
 
     // Places are X,Y from the top left, counting from 0.
     screen 27
     limit 12%
-    digits HH:MM at 5,11
+    dim to 25% during 22:00-07:00
+    digits HH:MM at 5,11 brightness 60%
     hand minute at 13,13 length 10
     icon at 12,19 during 22:00-07:00
       .##
@@ -44,36 +55,49 @@ Each pattern's row shows its *peak*, which is the lit minutes of its hottest pix
 | `limit N%` | Too much is lit when more than this share of the screen is. The default is 15%. |
 | `digits FORMAT at X,Y` | Digits of 3 by 5 pixels. FORMAT is made of `HH` (24 hours), `hh` (12 hours), `MM`, `:` and fixed digits. Add `scale N` to enlarge them. |
 | `hand hour at X,Y length N` | An `hour` or a `minute` hand, which turns on that pixel. |
-| `icon at X,Y` | The rows below it, where `#` is lit and `.` isn't. Indent them all alike. |
+| `icon at X,Y` | The rows below it, where `#` is lit and `.` isn't. Indent them all alike. A blank line is skipped, so write `.` for an unlit row. |
+| `dim to N%` | Dims every element to this share of its own brightness, wherever the line is. If several apply, only the lowest counts. |
 | `pattern NAME every N: X,Y ...` | Shifts the face by each X,Y in turn, for N minutes each. |
 
-End a `digits`, `hand` or `icon` line with `during HH:MM-HH:MM` to show it for only part of each day.
+A `digits`, `hand` or `icon` line may have `brightness N%`, after any scale or length. The default is
+100%. Here and in `dim to`, N is a whole number from 1 to 100. Where elements overlap, a pixel is as
+bright as the brightest. However dim it is, it's lit, and has to stay on the screen.
+
+End a `digits`, `hand`, `icon` or `dim` line with `during HH:MM-HH:MM` to have it for only part of each
+day.
 
 Four patterns are built in, and take a step each minute: `still` doesn't move, `sway` goes a pixel
 left and right, `orbit` covers a 3 by 3 square, and `wander` covers a disc 5 pixels wide.
 
+Every pattern starts at midnight, though a real watch may start it at any time, and that can decide a
+comparison. For a dot that's lit from 00:00 to 12:00, `every 360: 0,0 0,0 1,0 1,0` ties with `still`,
+but would be 50% cooler if it began six hours earlier.
+
 ## What's proved
 
 Wear:
-- A pixel's count is exactly the number of minutes so far in which the shifted face lit it. So it's
-  the same at every speed, and after any pause, step or jump.
-- A pixel is lit when any element covers it, and gains at most one minute each minute, however many
-  elements overlap there.
-- The ranking of hottest pixels has every pixel with any wear, once, with its own count. It's hottest
-  first, with ties in reading order. A peak is the highest count.
+- A pixel's wear is exactly the sum of its brightness on the shifted face, over the minutes so far. So
+  it's the same at every speed, and after any pause, step, jump, reload or change of view.
+- A pixel is lit when any element covers it. It's exactly as bright as the brightest that does, dimmed
+  by the lowest `dim` that applies, however many elements overlap there.
+- Turning an element down, or lowering, lengthening or adding a `dim`, never adds to any pixel's wear,
+  under any pattern.
+- The ranking of hottest pixels has every pixel with any wear, once, with its exact wear. It's hottest
+  first, with ties in reading order. A peak is the highest wear.
 
 Patterns:
 - A pattern is rejected exactly when one of its shifts would push a pixel that's ever lit outside the
   circle, and a rejected pattern never counts any wear. The shift, pixel and time that it's rejected
   for do break that rule.
+- Brightness and dimming never change which patterns are rejected.
 - All the other patterns have run the same face for the same minutes, and leave the same total wear,
   which is that of the unshifted face.
 
 Too much lit:
-- A minute is over the limit exactly when more than that share of the round screen's pixels are lit,
-  and the count of such minutes so far is exact.
-- A jump to the worst minute stays in the day. No time of day has more pixels lit, and no earlier one
-  has as many.
+- A minute is over the limit exactly when its pixels' brightnesses add up to more than that share of
+  the round screen at full brightness, and the count of such minutes so far is exact.
+- A jump to the worst minute stays in the day. No time of day has a higher share lit, and no earlier
+  one has as high a share.
 - A jump to the next crowded stretch stays in the day, lands where one begins and skips none. It does
   nothing if too much is never lit.
 
@@ -81,9 +105,11 @@ Playing and reloading:
 - Each beat of the timer runs the speed's number of minutes, or none during a pause. A step or a jump
   pauses at the minute that was asked for. Neither leaves the run.
 - Changing the speed or the watched pattern changes nothing else. Pausing or playing keeps the minute,
-  except that a finished run starts again. No beat, pause, step or jump changes the design.
+  except that a finished run starts again. No beat, pause, step or jump changes the design or the view.
+- The undimmed view runs the face of the same design with no `brightness` and no `dim`, with the same
+  limit and patterns. Changing the view keeps the minute, the speed, the pause and the watched pattern.
 - After a reload, the limit, the patterns and all the wear are the new design's, up to the same minute.
-  The speed and the pause are kept, and so is the watched pattern if its name is still there.
+  The speed, the pause and the view are kept, and so is the watched pattern if its name is still there.
 - If the file can't be loaded, a reload changes nothing but the notice that says so.
 - A reload reads the file only after finding that it's a plain one, and not a pipe or a device.
 
@@ -97,14 +123,17 @@ The proofs begin after a design has been read, and end before anything is drawn.
 - **Which key does what** is compared with a model, on generated runs of keys, beats and edits to the
   file. How often the timer beats has fixed cases.
 - **The face, the heat map and a rejection's picture** are read back from the terminal, and each pixel
-  is compared with a model of one design, at chosen minutes and two zooms. So are the six hottest
-  pixels that are listed.
+  is compared with a model of one partly dimmed design, at chosen minutes and two zooms. So are the six
+  hottest pixels that are listed. The grays are checked at every brightness.
+- **The undimmed view's screen** is compared with that of the plain design, for three designs. That a
+  run opens dimmed, and that the screen says "undimmed", are checked with the keys.
 - **The chart** is checked column by column for one crowded minute, at generated times and widths. The
-  marker is compared with the clock. The figures, the patterns' rows and the heat colors have fixed
-  cases.
+  marker is compared with the clock. The figures, the patterns' rows, the rounding of wear to whole
+  minutes and the heat colors have fixed cases.
 - **The layout** is checked at generated sizes: that nothing is cut off in 80 by 24 or more, and that
   the room it asks for is exactly what the pictures need.
-- **The built program** is run on a real terminal, once with the largest screen for the most days.
+- **The built program** is run on a real terminal, once with the largest screen for the most days, in
+  both views.
 
 The program isn't proved free of panics. Indexes, overflow and `require` lines are checked at run
 time, and a proof says nothing about a call that fails one.
