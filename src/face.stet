@@ -117,7 +117,7 @@ fn draw_frame(screen: Screen, elements: [Element], dim: Level, time: TimeOfDay) 
 
   var frame = Frame()
   for index, element in elements {
-    // The prover can do without this invariant, but only by its longer search.
+    // The frame is what the elements so far would draw by themselves.
     invariant every pixel: Point {
       frame.has(pixel) == any done in 0..index { elements[done].pixels(time).has(pixel) }
     }

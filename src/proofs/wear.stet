@@ -64,11 +64,6 @@ proof fn wear_is_conserved(face: Face, pattern: Pattern, pixels: [Point], elapse
     shift = pattern.shifts[minute / pattern.minutes_per_shift % pattern.shifts.size]
     wear_is_conserved(face, pattern, pixels, minute)
     shift_keeps_total(frame.entry_list(), shift, pixels)
-    sum_same(
-      pixels,
-      pixel => brightness_on(frame, shift, pixel),
-      pixel => landed(frame.entry_list(), shift, pixel),
-    )
     prove pixels.sum(pixel => brightness_on(frame, shift, pixel)) == frame.values().sum()
   }
 }
@@ -98,6 +93,8 @@ proof fn shift_keeps_total(lit: [MapEntry<Point, Brightness>], shift: Point, pix
   if lit.last() is some(last) {
     rest = lit[..lit.size - 1]
     shift_keeps_total(rest, shift, pixels)
+
+    // The last entry adds its brightness to the one pixel that it lands on.
     at = pixels.find_where(pixel => lands_on(last.key, shift, pixel)) else 0
     sum_differs_at(
       pixels,
