@@ -1,4 +1,3 @@
-import arrays
 import ./brightness { Dim, Level }
 import ./element { Element }
 
@@ -23,12 +22,12 @@ fn wear_of(elements: [Element], pattern: Pattern, dims: [Dim] = []) -> Wear {
   Wear.new(Frozen.of(Face.new(round, elements, dims)), pattern)
 }
 
-fn analog_at(levels: [Level; 4]) -> List<Element> {
+fn analog_at(levels: [Level]) -> List<Element> {
   List.filled_by(4, index => Element { ..analog()[index], brightness: levels[index] })
 }
 
 // These overlap from 23:30 to midnight.
-fn dims_at(levels: [Level; 2]) -> List<Dim> {
+fn dims_at(levels: [Level]) -> List<Dim> {
   [
     Dim { level: levels[0], during: clock.Window { start: 1410, end: 420 } },
     Dim { level: levels[1], during: clock.Window { start: 1200, end: 0 } },
@@ -134,14 +133,14 @@ test "turning down an element or a dim, or adding a dim, adds to no pixel's wear
 ) {
   pattern = pattern_of(7, nudges.map(((x, y)) => (Int(x), Int(y))))
   var before = wear_of(
-    analog_at(arrays.map(levels, pair => max(pair.0, pair.1))),
+    analog_at(levels.map(pair => max(pair.0, pair.1))),
     pattern,
-    dims_at(arrays.map(dim_levels, pair => max(pair.0, pair.1)))[..1],
+    dims_at(dim_levels.map(pair => max(pair.0, pair.1)))[..1],
   )
   var after = wear_of(
-    analog_at(arrays.map(levels, pair => min(pair.0, pair.1))),
+    analog_at(levels.map(pair => min(pair.0, pair.1))),
     pattern,
-    dims_at(arrays.map(dim_levels, pair => min(pair.0, pair.1))),
+    dims_at(dim_levels.map(pair => min(pair.0, pair.1))),
   )
   before.seek(stop)
   after.seek(stop)
