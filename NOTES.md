@@ -1,7 +1,13 @@
 # Notes
 
 ## Open questions about the spec
-None.
+- Should `above M%` go by the share that's left after `brightness` and the other `dim` lines? The
+  ticket's "before any line with `above` takes effect" suggests so, but that breaks rule 7. Take 9 of 80
+  pixels and `dim to 50% above 10%`. They're shown at 50%. Turned down to `brightness 80%`, their share
+  would be 9%, the line would stop applying, and they'd be shown at 80%. So the rule is kept, and
+  `above` counts each lit pixel in full, which shows them at 40%. The two readings differ only in
+  minutes when the undimmed share is over M% and the share after that other dimming isn't, and none of
+  the ticket's cases has one. To preview a watch that goes by brightness, rule 7 would have to give way.
 
 ## Rules that must always hold
 1. A pixel's wear is exactly the sum of its brightness over the minutes so far, at every speed and
@@ -16,6 +22,9 @@ None.
 7. Making anything dimmer never adds to any pixel's wear, under any pattern.
 8. The undimmed view has the pictures, figures and jumps of the same design with no `brightness` and
    no `dim`.
+9. Whether a `dim` line with `above` applies in a minute never depends on the speed, the pattern, the
+   order of the lines or the minutes before.
+10. A design with no `above` is dimmed by the clock alone, however much of it is lit.
 
 ## Other rules that a user would notice
 - A run starts at midnight, playing at an hour a second, and stops at its end. Space then replays it.
@@ -28,7 +37,9 @@ None.
   as many and as long as they like. With the largest screen nearly all lit, the program needs about
   700 MB to reload, or 1.2 GB in the undimmed view. There, `e`, `r` or `b` at the end of 365 days holds
   up the keys for about 7 seconds for each pattern that doesn't come round with the clock in that time.
-- The percentage after `brightness` or `dim to` is digits alone, with no sign.
+- The percentage after `brightness`, `dim to` or `above` is digits alone, with no sign.
+- Lighting fewer pixels isn't dimming. It can stop a line with `above` from applying, and so add to the
+  wear of the pixels that are left.
 - A pixel is on the screen if its center is inside the circle. A design that lights one outside it,
   before any shift, is refused with its line and the time.
 - `during` includes its first time but not its second, and may run past midnight. An hour may have
