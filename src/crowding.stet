@@ -1,12 +1,10 @@
 // Finds the minutes when too much of the screen is lit. They're the same under every pattern that
 // runs, since a shift that fits neither loses a pixel nor lands two on one.
-import ./brightness { full_brightness }
+import ./brightness { Percent, full_brightness }
 import ./clock { TimeOfDay, minutes_per_day }
 import ./face { Face, total_brightness }
 
 part proofs/crowding
-
-pub type Percent = Int where 0 <= it <= 100
 
 pub type Crowding {
   pub readonly limit: Percent,

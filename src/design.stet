@@ -1,7 +1,6 @@
 // Reads a design file. README.md describes the format.
-import ./brightness { Dim, Level }
+import ./brightness { Dim, Level, Percent }
 import ./clock { TimeOfDay, Window }
-import ./crowding { Percent }
 import ./element { Coordinate, Element, Field, Hand, Length, Shape }
 import ./face { Face }
 import ./pattern { MinutesPerShift, Pattern, Shifts }

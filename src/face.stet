@@ -1,6 +1,6 @@
 // A whole face: the pixels that are lit at each minute of the day, and how brightly, before any
 // shift.
-import ./brightness { Brightness, Dim, Level, dimmed_to, full_brightness }
+import ./brightness { Brightness, Coverage, Dim, Level, dimmed_to, full_brightness }
 import ./clock { TimeOfDay, minutes_per_day }
 import ./element { Element }
 import ./screen { Point, Screen }
@@ -36,9 +36,13 @@ pub fn Face.new(screen: Screen, elements: [Element], dims: [Dim] = []) -> Face {
     element < elements.size and elements[element].pixels(time).has(pixel) and not screen.has(pixel)
   }
 
+  screen_pixels = screen.pixels().size
   var frames = List<Frame>()
   for time in 0..minutes_per_day {
-    frames.push(draw_frame(screen, elements, dimmed_to(dims, time), time))
+    var frame = draw_frame(screen, elements, time)
+    coverage = Coverage { lit_pixels: frame.size, screen_pixels }
+    dim_frame(edit frame, dimmed_to(dims, time, coverage))
+    frames.push(frame)
   }
 
   Face { screen, frames }
@@ -51,9 +55,13 @@ pub spec fn Face.is_drawn_from(self, elements: [Element], dims: [Dim]) -> Bool {
       @frames[time].has(pixel) == is_covered(elements, time, pixel)
     })
       and every pixel, shown in @frames[time] {
-        is_brightest(elements, dimmed_to(dims, time), time, pixel, shown)
+        is_brightest(elements, dimmed_to(dims, time, @coverage(time)), time, pixel, shown)
       }
   }
+}
+
+pub spec fn Face.coverage(self, time: TimeOfDay) -> Coverage {
+  Coverage { lit_pixels: @frames[time].size, screen_pixels: @screen.pixels().size }
 }
 
 // This face lights the same pixels as the other at every time, and all at full brightness.
@@ -97,10 +105,11 @@ pub spec fn is_brightest(
     }
 }
 
-fn draw_frame(screen: Screen, elements: [Element], dim: Level, time: TimeOfDay) -> Frame {
+// Draws the elements at their own brightness, before any dim.
+fn draw_frame(screen: Screen, elements: [Element], time: TimeOfDay) -> Frame {
   claim if succeeds {
     every pixel, shown in result {
-      screen.has(pixel) and is_brightest(elements, dim, time, pixel, shown)
+      screen.has(pixel) and is_brightest(elements, 100, time, pixel, shown)
     }
   }
 
@@ -123,7 +132,7 @@ fn draw_frame(screen: Screen, elements: [Element], dim: Level, time: TimeOfDay) 
     }
 
     invariant every pixel, shown in frame {
-      screen.has(pixel) and is_brightest(elements[..index], dim, time, pixel, shown)
+      screen.has(pixel) and is_brightest(elements[..index], 100, time, pixel, shown)
     }
 
     pixels = element.pixels(time)
@@ -131,10 +140,15 @@ fn draw_frame(screen: Screen, elements: [Element], dim: Level, time: TimeOfDay) 
       fail OffScreen { element: index, time, pixel }
     }
 
-    light(edit frame, pixels, element.brightness * dim)
+    light(edit frame, pixels, element.brightness * 100)
   }
 
   frame
+}
+
+// Before any dim, each brightness is a whole percentage, so nothing is rounded.
+fn dim_frame(edit frame: Frame, dim: Level) {
+  for _, edit shown in frame { shown = shown / 100 * dim }
 }
 
 // Makes these pixels at least this bright.

@@ -32,6 +32,16 @@ test "a dim takes a share of each element's own brightness, with no rounding" {
   expect middle_row(Face.new(small, elements, [Dim { level: 1 }]), 0) == [1, 33, 100, 0, 0]
 }
 
+test "a dim with `above` counts a pixel once, and in full, however it's covered or dimmed" {
+  // Of the screen's 21 pixels, 2 are under 10% and 3 are over.
+  pair = Element { x: 1, y: 2, shape: :icon(["##"]), brightness: 10 }
+  window = clock.Window { start: 360, end: 1080 }
+  third = Element { x: 3, y: 2, shape: :icon(["#"]), brightness: 33, during: window }
+  face = Face.new(small, [pair, pair, third], [Dim { level: 60 }, Dim { level: 50, above: 10 }])
+  expect middle_row(face, each(359, 1080)) == [0, 600, 600, 0, 0]
+  expect middle_row(face, each(360, 1079)) == [0, 500, 500, 1650, 0]
+}
+
 test "a face with no elements is dark" {
   expect Face.new(small, []).frames.all(frame => frame.is_empty())
 }

@@ -1,4 +1,4 @@
-import ./brightness { Dim, Level }
+import ./brightness { Dim, Level, Percent }
 import ./element { Element }
 
 const round = Screen { diameter: 11 }
@@ -60,6 +60,11 @@ test "a rejected pattern has no wear to run" {
   expect wear_of(analog(), pattern_of(1, [(0, 0), (3, 0)])) fails pattern.Rejection { .. }
 }
 
+// The screen has 97 pixels.
+fn is_more_lit_than(percent: Percent, elements: [Element], time: clock.TimeOfDay) -> Bool {
+  Set.of(elements.flat_map(element => element.pixels(time))).size > 97 * percent / 100
+}
+
 // Asks every element and every dim about every minute.
 fn model_counts(
   elements: [Element],
@@ -73,6 +78,10 @@ fn model_counts(
     shift = pattern.shifts[step]
     var lowest = 100, lit_so_far = Set<Point>()
     for dim in dims {
+      if dim.above is some(percent) and not is_more_lit_than(percent, elements, minute % 1440) {
+        continue
+      }
+
       if dim.during?.has(minute % 1440) else true { lowest = min(lowest, dim.level) }
     }
 
@@ -142,6 +151,50 @@ test "turning down an element or a dim, or adding a dim, adds to no pixel's wear
     pattern,
     dims_at(dim_levels.map(pair => min(pair.0, pair.1))),
   )
+  before.seek(stop)
+  after.seek(stop)
+  expect round.pixels().all(pixel => after.amount_at(pixel) <= before.amount_at(pixel))
+}
+
+// The analog face lights from 4 to 9 pixels, so these are shares that it goes over and under.
+type NearShare = Int where 3 <= it <= 10
+
+test "with `above`, any route to a minute agrees with a plain count, in either order of lines" (
+  nudges: [(Nudge, Nudge); 3],
+  stops: [Stop; 3],
+  levels: [Level; 4],
+  dim_levels: [Level; 4],
+  shares: [NearShare; 2],
+  is_reversed: Bool,
+) {
+  window = clock.Window { start: 1380, end: 600 }
+  elements = analog_at(levels)
+  dims = dims_at(dim_levels) + [
+    Dim { level: dim_levels[2], above: shares[0] },
+    Dim { level: dim_levels[3], above: shares[1], during: window },
+  ]
+  pattern = pattern_of(7, nudges.map(((x, y)) => (Int(x), Int(y))))
+  var wear = if is_reversed {
+    wear_of(elements.reversed(), pattern, dims.reversed())
+  } else {
+    wear_of(elements, pattern, dims)
+  }
+
+  for stop in stops { wear.seek(stop) }
+  expect Map.of(wear.hottest(), hot => (hot.pixel, hot.amount))
+    == model_counts(elements, dims, pattern, stops[2])
+}
+
+test "with `above`, turning down an element or adding a dim adds to no pixel's wear" (
+  levels: [Level; 4],
+  dim_levels: [Level; 3],
+  share: NearShare,
+  stop: Stop,
+) {
+  pattern = pattern_of(7, [(0, 0), (1, -1)])
+  dims: List<Dim> = [Dim { level: dim_levels[2], above: share }]
+  var before = wear_of(analog(), pattern, dims)
+  var after = wear_of(analog_at(levels), pattern, dims + dims_at(dim_levels))
   before.seek(stop)
   after.seek(stop)
   expect round.pixels().all(pixel => after.amount_at(pixel) <= before.amount_at(pixel))

@@ -33,8 +33,11 @@ pub spec fn is_dimmer(after: Drawn, before: Drawn) -> Bool {
     })
     and every time in 0..minutes_per_day {
       every dim in before.dims {
-        if dim.applies_at(time) {
-          any lower in after.dims { lower.applies_at(time) and lower.level <= dim.level }
+        coverage = before.face.coverage(time)
+        if dim.applies_at(time, coverage) {
+          any lower in after.dims {
+            lower.applies_at(time, coverage) and lower.level <= dim.level
+          }
         }
       }
     }
@@ -63,7 +66,8 @@ proof fn no_pixel_is_brighter(after: Drawn, before: Drawn, time: TimeOfDay) {
   }
 
   same_pixels_are_lit(after, before, time)
-  prove dimmed_to(after.dims, time) <= dimmed_to(before.dims, time)
+  prove dimmed_to(after.dims, time, after.face.coverage(time))
+    <= dimmed_to(before.dims, time, before.face.coverage(time))
 }
 
 proof fn same_pixels_are_lit(one: Drawn, other: Drawn, time: TimeOfDay) {
