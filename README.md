@@ -57,6 +57,7 @@ plain lit minutes, so `b` shows what the dimming gains.
 | `hand hour at X,Y length N` | An `hour` or a `minute` hand, which turns on that pixel. |
 | `icon at X,Y` | The rows below it, where `#` is lit and `.` isn't. Indent them all alike. A blank line is skipped, so write `.` for an unlit row. |
 | `dim to N%` | Dims every element to this share of its own brightness, wherever the line is. If several apply, only the lowest counts. |
+| `dim to N% above M%` | The same, but only in the minutes when more than M% of the screen's pixels are lit. |
 | `pattern NAME every N: X,Y ...` | Shifts the face by each X,Y in turn, for N minutes each. |
 
 A `digits`, `hand` or `icon` line may have `brightness N%`, after any scale or length. The default is
@@ -64,7 +65,18 @@ A `digits`, `hand` or `icon` line may have `brightness N%`, after any scale or l
 bright as the brightest. However dim it is, it's lit, and has to stay on the screen.
 
 End a `digits`, `hand`, `icon` or `dim` line with `during HH:MM-HH:MM` to have it for only part of each
-day.
+day. With `above`, `during` comes last, and the line applies only when both hold.
+
+To tell whether `above M%` holds in a minute, count the pixels that the elements light in that minute.
+**Each counts once and in full, whatever its `brightness` and whatever any `dim` does to it.** It holds
+if that's more than M% of the round screen's pixels. So it goes by the share in the undimmed view,
+before that's rounded up to be shown, and turning something down never switches the line off. Exactly
+M% isn't more: `screen 10` has 80 pixels, so `above 10%` takes 9 of them, even at `brightness 1%`. M is
+a whole number from 0 to 100 with no sign, and is separate from `limit`.
+
+Of all the `dim` lines that apply in a minute, with `above` or without, only the lowest counts. The
+face, the wear, the share that's shown, the chart, the limit, `w` and `n` go by the face as it's finally
+dimmed.
 
 Four patterns are built in, and take a step each minute: `still` doesn't move, `sway` goes a pixel
 left and right, `orbit` covers a 3 by 3 square, and `wander` covers a disc 5 pixels wide.

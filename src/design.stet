@@ -162,14 +162,13 @@ fn parse_element(words: [Str]) -> Element {
 }
 
 fn parse_dim(words: [Str]) -> Dim {
-  match words {
-    [_, "to", level] => Dim { level: parse_level(level) }
-    [_, "to", level, "during", window] => Dim {
-      level: parse_level(level),
-      during: parse_window(window),
-    }
-    else => fail expected("`dim to N% [during HH:MM-HH:MM]`")
-  }
+  (rest, window) = cut_ending(words, "during")
+  (start, share) = cut_ending(rest, "above")
+  [_, "to", level] = start else fail expected("`dim to N% [above M%] [during HH:MM-HH:MM]`")
+  var dim = Dim { level: parse_level(level) }
+  if share is some(word) { dim.above = parse_above(word) }
+  if window is some(word) { dim.during = parse_window(word) }
+  dim
 }
 
 // If the words end in `keyword VALUE`, returns the ones before that, and the value.
@@ -188,6 +187,15 @@ fn parse_level(word: Str) -> Level {
   }
 
   fail expected("a whole percentage from 1% to 100%")
+}
+
+fn parse_above(word: Str) -> Percent {
+  if word.strip_suffix("%")?.parse_digits(10) is some(number)
+      and Percent.of(number) is some(share) {
+    return share
+  }
+
+  fail expected("a whole percentage from 0% to 100% after `above`")
 }
 
 fn parse_shape(words: [Str]) -> Element {

@@ -14,6 +14,8 @@ const sample = """
     .#
   pattern hop every 15: 0,0 -1,2
   dim to 25% during 23:00-06:00
+  dim to 70% above 8%
+  dim to 20% above 10% during 05:00-09:00
   """
 
 fn mistake_in(text: Str) -> Text {
@@ -37,7 +39,13 @@ test "a design with every kind of line" {
     Element { x: 13, y: 22, shape: :icon(["#.#", ".#"]), during: Window { start: 420, end: 450 } },
   ]
 
-  dims = [Dim { level: 80 }, Dim { level: 25, during: Window { start: 1380, end: 360 } }]
+  dims = [
+    Dim { level: 80 },
+    Dim { level: 25, during: Window { start: 1380, end: 360 } },
+    Dim { level: 70, above: 8 },
+    Dim { level: 20, above: 10, during: Window { start: 300, end: 540 } },
+  ]
+
   design = parse(sample)
   expect design.limit == 20
   expect design.face.frames == Face.new(Screen { diameter: 29 }, elements, dims).frames
@@ -98,11 +106,19 @@ test "a mistake is reported with its line" {
     ("digits 8 at 3,2 brightness 50% scale 1", "expected `digits"),
     ("hand hour at 4,4 brightness 50% length 2", "expected `hand"),
     ("icon at 0,0 brightness 1%\n#", "pixel 0,0 is outside the round screen at 00:00"),
-    ("dim 50%", "expected `dim to N% [during HH:MM-HH:MM]`"),
+    ("dim 50%", "expected `dim to N% [above M%] [during HH:MM-HH:MM]`"),
     ("dim to", "expected `dim to"),
     ("dim to 50% during", "expected `dim to"),
     ("dim to 50% brightness 50%", "expected `dim to"),
     ("dim to 50% during 9:00-09:00", "expected two different times"),
+    ("dim to 50% above", "expected `dim to"),
+    ("dim to above 10%", "expected `dim to"),
+    ("dim to 50% above 10 %", "expected `dim to"),
+    ("dim to 50% above 10% above 20%", "expected `dim to"),
+    ("dim to 50% above during 12:00-22:00", "expected `dim to"),
+    ("dim to 50% during 12:00-22:00 above 10%", "expected `dim to"),
+    ("dim to 0% above 10%", "expected a whole percentage from 1% to 100%"),
+    ("icon at 4,4 above 10%", "expected `icon at"),
     ("digits H at 1,1", "expected digits made of"),
     ("digits HH at 1,1 scale 0", "expected a scale from 1 to 64"),
     ("digits HH", "expected `digits"),
@@ -186,4 +202,11 @@ test "a brightness or a dim is a whole percentage from 1 to 100" {
   word = each("0%", "101%", "50", "12.5%", "-5%", "+5%", "%", "5%%", "1_0%", "{"9".repeat(30)}%")
   expect mistake_in("screen 9\n{each("icon at 4,4 brightness", "dim to")} {word}\n#")
     == "line 2: expected a whole percentage from 1% to 100%"
+}
+
+test "the share after `above` is a whole percentage from 0 to 100" {
+  for share in 0..=100 { expect parse_above("{share}%") == share }
+  word = each("101%", "10", "7.5%", "-0%", "+10%", "%", "5%%", "1_0%", "{"9".repeat(30)}%")
+  expect mistake_in("screen 9\ndim to 50% above {word}")
+    == "line 2: expected a whole percentage from 0% to 100% after `above`"
 }

@@ -65,6 +65,12 @@ test "a wrong brightness or dim is reported with its line" {
     "{icon} 12.5%\n#",
     "dim to 0%",
     "dim 50%",
+    "dim to 50% above 101%",
+    "dim to 50% above 10",
+    "dim to 50% above +10%",
+    "dim to 50% above 7.5%",
+    "dim to 50% above",
+    "dim to 50% during 12:00-22:00 above 10%",
   )
   Fs.files["my.face"] = copy "screen 9\n{line}".bytes
   expect main() == 1 and Log.lines[0].starts_with("wear: my.face: line 2: expected")

@@ -2,7 +2,8 @@ import system { FakeDisk }
 import ./brightness { Level }
 import ./design
 import ./heat
-import ./screen { Diameter }
+import ./screen { Diameter, Point }
+import ./wear
 
 with Fs, Disk, FileInfo = FakeDisk.new()
 
@@ -639,7 +640,7 @@ test "the dimmest pixel shows, and a pattern that pushes it off is rejected in b
 }
 
 test "below its top line, the undimmed view is the screen of a design with no dimming" {
-  text = each(twice_dimmed, wide_or_bright, faintest_dot)
+  text = each(twice_dimmed, wide_or_bright, faintest_dot, "{eight_or_nine}\ndim to 50% above 10%")
   var preview = Preview.new(text), plain = Preview.new(without_dimming(text))
   _ = preview.press("b")
   for key in ["", "w", down, "n", "e", left] {
@@ -669,6 +670,12 @@ test "a wrong brightness or dim changes nothing but the notice" {
     "{icon} 12.5%\n#",
     "dim to 0%",
     "dim 50%",
+    "dim to 50% above 101%",
+    "dim to 50% above 10",
+    "dim to 50% above +10%",
+    "dim to 50% above 7.5%",
+    "dim to 50% above",
+    "dim to 50% during 12:00-22:00 above 10%",
   )
   save_design("{quarter_dot}\n{line}")
   expect preview.press("r").contains("my.face: line 4: expected")
@@ -690,4 +697,93 @@ test "the dimmed example fits in 80 by 24, under every pattern and in both views
     shown = preview.press(key)
     expect shown.contains("Face, shifted") and not shown.contains("…")
   }
+}
+
+// Of the screen's 80 pixels, 9 are lit from 06:00 to 18:00. At other times it's exactly 10%.
+const eight_or_nine = """
+  screen 10
+  icon at 3,4
+    ####
+    ####
+  icon at 4,6 during 06:00-18:00
+    #
+  """
+
+fn Preview.lit_at(edit self, minute: Int) -> Text {
+  @app.jump_to(minute)
+  line_with(@press(""), "Worst").words().list()[1]
+}
+
+// Returns a pixel's whole minutes under the watched pattern, even if it's too cool to be listed.
+fn Preview.wear_at(self, x: Int, y: Int) -> Int {
+  :running(run) = @app.trial() else panic("the pattern is rejected")
+  wear.whole_minutes(run.amount_at(Point { x, y }))
+}
+
+test "a dim with `above` applies over its share but not at it, and not in the undimmed view" {
+  var preview = Preview.new("{eight_or_nine}\ndim to 50% above 10%", days: 1)
+  expect preview.lit_at(359) == "10.0%" and preview.lit_at(360) == "5.7%"
+  shown = preview.press("e")
+  expect line_with(shown, "▸").contains("peak 1,080 min 75% wear")
+  expect preview.wear_at(4, 6) == 360 and shown.contains("Worst 00:00")
+  undimmed = preview.press("b")
+  expect peak_of(undimmed, "still") == "1,440" and undimmed.contains("Worst 06:00, 11.3%")
+}
+
+test "one dim with `above` doesn't keep another from applying, wherever the lines are" {
+  icons = "{eight_or_nine}\nicon at 5,6 during 12:00-13:00\n#"
+  (half, fifth) = ("dim to 50% above 10%", "dim to 20% above 12%")
+  dims = each("{half}\n{fifth}", "{fifth}\n{half}")
+  var preview = Preview.new(each("{icons}\n{dims}", "{dims}\n{icons}"), days: 1)
+  expect preview.lit_at(720) == "2.5%"
+  expect peak_of(preview.press("e"), "still") == "1,062"
+  expect preview.wear_at(4, 6) == 342 and preview.wear_at(5, 6) == 12
+}
+
+test "a dim with `above` and `during` applies only when both hold" {
+  var preview = Preview.new("{eight_or_nine}\ndim to 50% above 10% during 12:00-22:00", days: 1)
+  expect [719, 720, 1079, 1080].map(minute => preview.lit_at(minute))
+    == ["11.3%", "5.7%", "5.7%", "10.0%"]
+  shown = preview.press("e")
+  expect peak_of(shown, "still") == "1,260" and shown.contains("Worst 06:00, 11.3%")
+}
+
+test "only the lowest dim counts, with `above` or without" {
+  dims = "dim to 50% above 10%\ndim to 25% during 00:00-03:00\ndim to 95% during 06:00-07:00"
+  var preview = Preview.new("{eight_or_nine}\n{dims}", days: 1)
+  expect preview.lit_at(360) == "5.7%"
+  expect preview.app.comparison.face.frames[360].values().all(shown => shown == 5000)
+  shown = preview.press("e")
+  expect peak_of(shown, "still") == "945" and shown.contains("Worst 03:00, 10.0%")
+}
+
+test "a dim with `above` stays on, even if it takes the face below its own share" {
+  (above, share, peak) = each((5, "4.0%", "576"), (0, "4.0%", "576"), (100, "8.0%", "1,152"))
+  text = "screen 10\nicon at 3,4 brightness 80%\n####\n####\ndim to 50% above {above}%"
+  var preview = Preview.new(text, days: 1)
+  expect preview.lit_at(0) == share
+  expect preview.app.crowding.lit.all(lit => lit == preview.app.crowding.lit[0])
+  expect peak_of(preview.press("e"), "still") == peak
+}
+
+test "a dim with `above` can keep large digits within the limit" {
+  text = "screen 64\nlimit 12%\ndigits HH:MM at 6,24 scale 3\ndim to 80% above 12%"
+  var preview = Preview.new(text, days: 7)
+  shown = preview.press("e")
+  expect shown.contains("Worst 00:14") and shown.contains("Over 12%: 0 min/day")
+  expect preview.press("n") == shown
+  expect line_with(shown, "▸ still").contains("peak 8,968 min 88% wear")
+  expect line_with(shown, "wander").contains("peak 7,312 min 72% wear")
+  expect preview.press("b").contains("Worst 08:08, 14.5%  Over 12%: 794 min/day")
+}
+
+// At 80%, the 9 pixels make a share of 9%. If that stopped the dim, they'd wear more than at 100%.
+test "other dimming doesn't keep a dim with `above` from applying" {
+  (text, peak) = each(
+    ("icon at 3,3", "720"),
+    ("icon at 3,3 brightness 80%", "576"),
+    ("dim to 80%\nicon at 3,3", "720"),
+  )
+  var preview = Preview.new("screen 10\ndim to 50% above 10%\n{text}\n###\n###\n###", days: 1)
+  expect peak_of(preview.press("e"), "still") == peak
 }
