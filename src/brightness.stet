@@ -19,6 +19,15 @@ pub data Coverage { lit_pixels: Size, screen_pixels: Size }
 pub data Dim { level: Level, above: Percent? = none, during: Window? = none }
 
 pub fn Dim.applies_at(self, time: TimeOfDay, coverage: Coverage) -> Bool {
+  // With `above`, it takes more pixels than the most that fit within that share.
+  claim result
+    == ((@during?.has(time) else true)
+      and if @above is some(percent) {
+        coverage.lit_pixels > coverage.screen_pixels * percent / 100
+      } else {
+        true
+      })
+
   if @during is some(window) and not window.has(time) { return false }
   percent = @above else return true
   coverage.lit_pixels * 100 > percent * coverage.screen_pixels

@@ -39,25 +39,31 @@ pub fn Face.new(screen: Screen, elements: [Element], dims: [Dim] = []) -> Face {
   screen_pixels = screen.pixels().size
   var frames = List<Frame>()
   for time in 0..minutes_per_day {
+    invariant frames.size == time and every done, frame in frames {
+      dim = dimmed_to(dims, done, Coverage { lit_pixels: frame.size, screen_pixels })
+      is_frame_of(frame, elements, dim, done)
+    }
+
     var frame = draw_frame(screen, elements, time)
-    coverage = Coverage { lit_pixels: frame.size, screen_pixels }
-    dim_frame(edit frame, dimmed_to(dims, time, coverage))
+    dim = dimmed_to(dims, time, Coverage { lit_pixels: frame.size, screen_pixels })
+    dim_frame(edit frame, dim)
+    prove is_frame_of(frame, elements, dim, time)
     frames.push(frame)
   }
 
   Face { screen, frames }
 }
 
-// A pixel is lit exactly when some element covers it, and is as bright as the brightest that does.
 pub spec fn Face.is_drawn_from(self, elements: [Element], dims: [Dim]) -> Bool {
   every time in 0..minutes_per_day {
-    (every pixel: Point {
-      @frames[time].has(pixel) == is_covered(elements, time, pixel)
-    })
-      and every pixel, shown in @frames[time] {
-        is_brightest(elements, dimmed_to(dims, time, @coverage(time)), time, pixel, shown)
-      }
+    is_frame_of(@frames[time], elements, dimmed_to(dims, time, @coverage(time)), time)
   }
+}
+
+// A pixel is lit exactly when some element covers it, and is as bright as the brightest that does.
+pub spec fn is_frame_of(frame: Frame, elements: [Element], dim: Level, time: TimeOfDay) -> Bool {
+  (every pixel: Point { frame.has(pixel) == is_covered(elements, time, pixel) })
+    and every pixel, shown in frame { is_brightest(elements, dim, time, pixel, shown) }
 }
 
 pub spec fn Face.coverage(self, time: TimeOfDay) -> Coverage {
@@ -148,6 +154,13 @@ fn draw_frame(screen: Screen, elements: [Element], time: TimeOfDay) -> Frame {
 
 // Before any dim, each brightness is a whole percentage, so nothing is rounded.
 fn dim_frame(edit frame: Frame, dim: Level) {
+  proved require every _, shown in frame { shown % 100 == 0 }
+  claim frame.size == (old frame).size
+  claim every pixel: Point { frame.has(pixel) == (old frame).has(pixel) }
+  claim every pixel, shown in frame {
+    (old frame).get(pixel) is some(own) and shown * 100 == own * dim
+  }
+
   for _, edit shown in frame { shown = shown / 100 * dim }
 }
 

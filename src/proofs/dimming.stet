@@ -1,6 +1,6 @@
-// What a change of brightness can and can't do, from a design's lines to its wear. Each rule
-// compares two designs that have the same shapes.
-import ../brightness { Dim, dimmed_to }
+// What a change of brightness can and can't do, from a design's lines to its wear, and what decides
+// whether a dim applies. Each rule compares two designs.
+import ../brightness { Coverage, Dim, dimmed_to }
 import ../clock { TimeOfDay, minutes_per_day }
 import ../element { Element }
 import ../face { Face }
@@ -66,6 +66,7 @@ proof fn no_pixel_is_brighter(after: Drawn, before: Drawn, time: TimeOfDay) {
   }
 
   same_pixels_are_lit(after, before, time)
+  same_coverage(after.face, before.face, time)
   prove dimmed_to(after.dims, time, after.face.coverage(time))
     <= dimmed_to(before.dims, time, before.face.coverage(time))
 }
@@ -79,6 +80,15 @@ proof fn same_pixels_are_lit(one: Drawn, other: Drawn, time: TimeOfDay) {
   claim every pixel: Point {
     one.face.frames[time].has(pixel) == other.face.frames[time].has(pixel)
   }
+}
+
+proof fn same_coverage(one: Face, other: Face, time: TimeOfDay) {
+  require one.screen == other.screen
+  require every pixel: Point { one.frames[time].has(pixel) == other.frames[time].has(pixel) }
+  claim one.coverage(time) == other.coverage(time)
+
+  pigeonhole(one.frames[time].keys(), pixel => pixel, other.frames[time].keys())
+  pigeonhole(other.frames[time].keys(), pixel => pixel, one.frames[time].keys())
 }
 
 pub proof fn same_patterns_are_rejected(one: Drawn, other: Drawn, pattern: Pattern) {
@@ -103,4 +113,34 @@ pub proof fn undimmed_face_is_plain(dimmed: Drawn, plain: Drawn, shown: Face, ti
   }
 
   same_pixels_are_lit(dimmed, plain, time)
+}
+
+// The same lines, in any order, give each pixel the same brightness.
+pub proof fn order_is_ignored(one: Drawn, other: Drawn, time: TimeOfDay) {
+  require one.face.is_drawn_from(one.elements, one.dims)
+  require other.face.is_drawn_from(other.elements, other.dims)
+  require one.face.screen == other.face.screen
+  require is_permutation(one.elements, other.elements) and is_permutation(one.dims, other.dims)
+  claim every pixel: Point {
+    one.face.frames[time].get(pixel) == other.face.frames[time].get(pixel)
+  }
+
+  prove every pixel: Point {
+    one.face.frames[time].has(pixel) == other.face.frames[time].has(pixel)
+  }
+
+  same_coverage(one.face, other.face, time)
+  prove dimmed_to(one.dims, time, one.face.coverage(time))
+    == dimmed_to(other.dims, time, other.face.coverage(time))
+}
+
+// With no `above`, how much is lit makes no difference to the dimming.
+pub proof fn plain_dims_go_by_the_clock(
+  dims: [Dim],
+  time: TimeOfDay,
+  one: Coverage,
+  other: Coverage,
+) {
+  require every dim in dims { dim.above is none }
+  claim dimmed_to(dims, time, one) == dimmed_to(dims, time, other)
 }
