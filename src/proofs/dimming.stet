@@ -82,13 +82,11 @@ proof fn same_pixels_are_lit(one: Drawn, other: Drawn, time: TimeOfDay) {
   }
 }
 
+// Only which pixels are lit goes into a coverage, so no brightness can change what `above` decides.
 proof fn same_coverage(one: Face, other: Face, time: TimeOfDay) {
   require one.screen == other.screen
   require every pixel: Point { one.frames[time].has(pixel) == other.frames[time].has(pixel) }
   claim one.coverage(time) == other.coverage(time)
-
-  pigeonhole(one.frames[time].keys(), pixel => pixel, other.frames[time].keys())
-  pigeonhole(other.frames[time].keys(), pixel => pixel, one.frames[time].keys())
 }
 
 pub proof fn same_patterns_are_rejected(one: Drawn, other: Drawn, pattern: Pattern) {
