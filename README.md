@@ -92,8 +92,12 @@ Wear:
   it's the same at every speed, and after any pause, step, jump, reload or change of view.
 - A pixel is lit when any element covers it. It's exactly as bright as the brightest that does, dimmed
   by the lowest `dim` that applies, however many elements overlap there.
+- A `dim` with `above` applies exactly when more than that share of the screen's pixels are lit, and
+  its `during` holds if it has one. So the speed, the pattern and the minutes before play no part.
+  Without `above`, how much is lit makes no difference to the dimming.
+- The order of the elements and of the `dim` lines changes no pixel's brightness.
 - Turning an element down, or lowering, lengthening or adding a `dim`, never adds to any pixel's wear,
-  under any pattern.
+  under any pattern, even in a design with `above`.
 - The ranking of hottest pixels has every pixel with any wear, once, with its exact wear. It's hottest
   first, with ties in reading order. A peak is the highest wear.
 
@@ -137,7 +141,7 @@ The proofs begin after a design has been read, and end before anything is drawn.
 - **The face, the heat map and a rejection's picture** are read back from the terminal, and each pixel
   is compared with a model of one partly dimmed design, at chosen minutes and two zooms. So are the six
   hottest pixels that are listed. The grays are checked at every brightness.
-- **The undimmed view's screen** is compared with that of the plain design, for three designs. That a
+- **The undimmed view's screen** is compared with that of the plain design, for four designs. That a
   run opens dimmed, and that the screen says "undimmed", are checked with the keys.
 - **The chart** is checked column by column for one crowded minute, at generated times and widths. The
   marker is compared with the clock. The figures, the patterns' rows, the rounding of wear to whole

@@ -45,6 +45,11 @@ try:
     press(b"b", b"525,600")
     press(b"r ", b"playing")
     press(b"eb", b"390,258")
+
+    # About 85% of the pixels are lit, so the 900 minutes are now at 50%, and a day is worth 628.2.
+    with open("full.face", "a") as design:
+        print("dim to 50% above 80%\ndim to 1% above 90%", file=design)
+    press(b"r", b"229,293")
     press(b"q", b"\x1b[?1049l")  # The program leaves the alternate screen.
     assert program.wait(20) == 0
 finally:
