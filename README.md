@@ -87,14 +87,18 @@ but would be 50% cooler if it began six hours earlier.
 
 ## What's proved
 
+The proofs begin after a design has been read, and end before anything is drawn. They take as given
+which pixels each element covers in each minute, and which key does what. Those are only tested.
+
 Wear:
 - A pixel's wear is exactly the sum of its brightness on the shifted face, over the minutes so far. So
   it's the same at every speed, and after any pause, step, jump, reload or change of view.
 - A pixel is lit when any element covers it. It's exactly as bright as the brightest that does, dimmed
   by the lowest `dim` that applies, however many elements overlap there.
-- A `dim` with `above` applies exactly when more than that share of the screen's pixels are lit, and
-  its `during` holds if it has one. So the speed, the pattern and the minutes before play no part.
-  Without `above`, how much is lit makes no difference to the dimming.
+- A `dim` with `above M%` applies exactly when more than M% of the screen's pixels are lit, and its
+  `during` holds if it has one. Each lit pixel counts in full, however dim, so this isn't the share
+  that the dimmed view shows. The speed, the pattern and the minutes before play no part.
+- Without `above`, how much is lit makes no difference to the dimming.
 - The order of the elements and of the `dim` lines changes no pixel's brightness.
 - Turning an element down, or lowering, lengthening or adding a `dim`, never adds to any pixel's wear,
   under any pattern, even in a design with `above`.
@@ -103,25 +107,26 @@ Wear:
 
 Patterns:
 - A pattern is rejected exactly when one of its shifts would push a pixel that's ever lit outside the
-  circle, and a rejected pattern never counts any wear. The shift, pixel and time that it's rejected
-  for do break that rule.
+  circle, and a rejected pattern never counts any wear. The reason that's given is true: that pixel is
+  lit at that time, and that shift pushes it off.
 - Brightness and dimming never change which patterns are rejected.
-- All the other patterns have run the same face for the same minutes, and leave the same total wear,
-  which is that of the unshifted face.
+- The patterns that aren't rejected have all run the same face for the same minutes. Each leaves the
+  same total wear as the unshifted face.
 
 Too much lit:
 - A minute is over the limit exactly when its pixels' brightnesses add up to more than that share of
   the round screen at full brightness, and the count of such minutes so far is exact.
 - A jump to the worst minute stays in the day. No time of day has a higher share lit, and no earlier
   one has as high a share.
-- A jump to the next crowded stretch stays in the day, lands where one begins and skips none. It does
-  nothing if too much is never lit.
+- A jump to the next time that too much is lit lands where a stretch of such minutes begins, and skips
+  none. It stays in the day, so after the last stretch it goes back to the first. It does nothing if too
+  much is never lit.
 
 Playing and reloading:
-- Each beat of the timer runs the speed's number of minutes, or none during a pause. A step or a jump
-  pauses at the minute that was asked for. Neither leaves the run.
+- Each tick of the timer plays the speed's number of minutes, or none during a pause. A step or a jump
+  pauses at the minute that was asked for. None of them goes before the run's start or past its end.
 - Changing the speed or the watched pattern changes nothing else. Pausing or playing keeps the minute,
-  except that a finished run starts again. No beat, pause, step or jump changes the design or the view.
+  except that a finished run starts again. No tick, pause, step or jump changes the design or the view.
 - The undimmed view runs the face of the same design with no `brightness` and no `dim`, with the same
   limit and patterns. Changing the view keeps the minute, the speed, the pause and the watched pattern.
 - After a reload, the limit, the patterns and all the wear are the new design's, up to the same minute.
@@ -131,13 +136,11 @@ Playing and reloading:
 
 ## What's only tested
 
-The proofs begin after a design has been read, and end before anything is drawn.
-
 - **Reading a design,** including which files count as broken, and **which pixels an element covers,**
   have fixed cases. Hands also get generated lengths, icons generated rows, and every time of day is
   read.
-- **Which key does what** is compared with a model, on generated runs of keys, beats and edits to the
-  file. How often the timer beats has fixed cases.
+- **Which key does what** is compared with a model, on generated runs of keys, ticks and edits to the
+  file. How often the timer ticks has fixed cases.
 - **The face, the heat map and a rejection's picture** are read back from the terminal, and each pixel
   is compared with a model of one partly dimmed design, at chosen minutes and two zooms. So are the six
   hottest pixels that are listed. The grays are checked at every brightness.
@@ -146,8 +149,9 @@ The proofs begin after a design has been read, and end before anything is drawn.
 - **The chart** is checked column by column for one crowded minute, at generated times and widths. The
   marker is compared with the clock. The figures, the patterns' rows, the rounding of wear to whole
   minutes and the heat colors have fixed cases.
-- **The layout** is checked at generated sizes: that nothing is cut off in 80 by 24 or more, and that
-  the room it asks for is exactly what the pictures need.
+- **The layout** is checked at generated sizes: that nothing is cut off in 80 by 24 or more, for a face
+  of one pixel and names of up to 18 letters, and that the room it asks for is exactly what the pictures
+  need.
 - **The built program** is run on a real terminal, once with the largest screen for the most days, in
   both views.
 
