@@ -62,3 +62,47 @@ Each of these does what README.md or NOTES.md says, but could mislead or hurt a 
   each such pattern adds as much again.
 - **Should the file's size be limited?** `tmp/main /dev/zero` had taken 500 MB when it was killed after half
   a second.
+
+## 2027-01-07, of abca0b3
+This second review looked where the first didn't: at the pictures, the chart, signals and repeated keys.
+No wrong figure, wrong picture, lost wear or panic was found. There are two more small bugs, and three
+more questions. The code hasn't changed since the first review, so its findings are still open.
+
+### What was tried
+Everything was run on the built program, in a terminal.
+- 480 screens from 60 generated designs, with hands, digits of each kind and scale, icons and dims, resized
+  before each step. Every pixel of the face, the heat map and a rejection's picture was read back and checked
+  against a separate model, as were the hottest pixels and each column of the chart. All agreed.
+- A reload of `runner.face` cut short at each of its 501 bytes. Odd text: tabs, a lone CR, UTF-16, repeated
+  clauses, `24:00`, wide letters in names, and file names that are very long or aren't UTF-8.
+- Ctrl-Z with `fg` and `bg`, four signals, a closed terminal, one that stops reading, piped output, the
+  mouse, a paste, 600 keys at once, and wrong command lines.
+- 160 reloads and changes of view in a row, with memory leveling off. The largest face stays within the
+  1.2 GB in NOTES.md. Also 100 layers of gray, a pattern of 525,600 shifts, and 2,000 patterns.
+
+### Bugs, worst first
+1. **In a short terminal, the last figure in the right-hand list loses a digit, though it fits.**
+   - Input: `tmp/main examples/night.face` in 80 by 14, and press `w`.
+   - Right: `11,4         96`, like the four rows above it. NOTES.md says that "the numbers carry on", and
+     has `…` only for text that doesn't fit.
+   - Seen: `11,4         9…`. A figure of one digit is lost altogether: in 80 by 12, after `s` and 50 steps,
+     pixel 9,4 has `…` in place of 4. The legend's figures lose a digit too, as in `5,04…`.
+2. **A second reload soon after the first is barely confirmed.**
+   - Input: `screen 29` and `digits HH:MM at 6,12`. Press `e` and `r`, and 1.8 seconds later `r` again.
+   - Right: "Reloaded. …" stays for 2 seconds after the second `r`, as it does after a single one.
+   - Seen: it's gone 0.2 seconds after the second `r`. The reload itself is right. Unlike the first review's
+     bug 3, this needs no slow reload, so try both when either is fixed.
+
+### For the owner to decide
+- **Should a held `r` count once?** Each repeat is a whole reload, and every other key waits behind them.
+  With `screen 64` and `digits HH:MM at 6,24 scale 3`, holding `r` for 2 seconds, at 30 repeats a second,
+  held up the next key for 12 seconds in one try, and Ctrl-C for 6 in another.
+- **Should the program warn when the terminal has too few colors?** README.md asks only for "a color
+  terminal". In 16 colors (`TERM=xterm`, with an empty `COLORTERM`) the heat map has five, and all wear from
+  about 42% to 100% is one yellow. So it can't show the gain from `still`'s 100% to `wander`'s 61% on
+  `runner.face`. With `NO_COLOR=1`, lit pixels can vanish. On `screen 10` in 80 by 16, `icon at 3,4` and
+  `icon at 3,5 brightness 90%`, each with `####`, give the same face as the first icon alone.
+- **Should many patterns load faster, or show progress?** NOTES.md sets no limit on them, and warns only of
+  patterns that don't come round with the clock. But each costs 15 to 35 milliseconds on `screen 64`, at the
+  start and at each `b`, even if it comes round daily. With the digits above and 2,000 patterns of 24 hourly
+  shifts of up to 2 pixels, nothing is drawn for 31 seconds, and `b` at the end of 365 days takes 39.
