@@ -76,6 +76,13 @@ test "a wrong brightness or dim is reported with its line" {
   expect main() == 1 and Log.lines[0].starts_with("wear: my.face: line 2: expected")
 }
 
+test "a row whose icon is commented out is reported with its line" {
+  run_as_written()
+  Stdin.after(1s, "q")
+  Fs.files["my.face"] = copy "screen 12\nicon at 3,4\n####\n\n// icon at 4,8\n##\n##".bytes
+  expect main() == 1 and Log.lines == ["wear: my.face: line 6: this row's icon is commented out"]
+}
+
 test "--days sets the length of the run" {
   run_as_written()
   Env.arguments = ["my.face", "--days", "30"]
