@@ -210,3 +210,80 @@ test "the share after `above` is a whole percentage from 0 to 100" {
   expect mistake_in("screen 9\ndim to 50% above {word}")
     == "line 2: expected a whole percentage from 0% to 100% after `above`"
 }
+
+// The lines that can stand around an icon's rows. `comment` and `old_icon` pick from these lists.
+type Line = icon | row | dim | comment(Wording) | old_icon(Wording)
+type Wording = Int where 0 <= it < 6
+
+const comments = ["", "// ##", "// icon", "// icon attached", "// an icon at 1,1", "// dim to 5%"]
+
+const old_icons = [
+  "// icon at 9,9",
+  "//icon at 9,9 brightness 5%",
+  "  // icon at 9,9 during 06:00-07:00",
+  "\t//\ticon \t at 9,9",
+  "// icon at 9,9 // the bell",
+  "// icon at",
+]
+
+// Each icon has a column of its own, and each row is one pixel. So the pixels that are lit say
+// which icon each row went to.
+fn expect_rows_kept_apart(lines: [Line]) {
+  var text = "screen 64\nicon at 20,20", heights: List<Int> = [0]
+  var ended_by: Line? = none
+  for index, line in lines {
+    text.add("\n")
+    text.add(match line {
+      :icon => "icon at {20 + heights.size},20"
+      :row => "# // icon at 9,9"
+      :dim => "dim to 50% // icon at 9,9"
+      :comment(wording) => comments[wording]
+      :old_icon(wording) => old_icons[wording]
+    })
+
+    match line {
+      :icon => {
+        heights.push(0)
+        ended_by = none
+      }
+      :row => {
+        if ended_by is some(ending) {
+          mistake = mistake_in(text)
+          expect mistake.starts_with("line {index + 3}: ")
+          expect mistake.contains("commented out") == (ending is :old_icon(_))
+          return
+        }
+
+        heights[heights.size - 1] += 1
+      }
+      :dim => ended_by = ended_by else line
+      :old_icon(_) => if heights.last() != 0 { ended_by = ended_by else line }
+      :comment(_) => {}
+    }
+  }
+
+  if heights.has(0) {
+    expect mistake_in(text).contains("the icon has no rows")
+    return
+  }
+
+  var drawn = Set<Point>()
+  for x, height in heights {
+    for y in 0..height { drawn.add(Point { x: 20 + x, y: 20 + y }) }
+  }
+
+  expect Set.of(parse(text).face.frames[0].keys()) == drawn
+}
+
+test "a row is lit only as part of the icon that it was written under" (lines: [Line; 6]) {
+  expect_rows_kept_apart(lines)
+}
+
+test "an icon that's commented out takes no rows, whatever comes between, until the next icon" {
+  between: Line = each(:icon, :dim, :comment(0), :comment(1), :old_icon(0))
+  expect_rows_kept_apart([:row, :old_icon(each(0..6)), between, :row])
+}
+
+test "a comment that only resembles an icon line is skipped" {
+  expect_rows_kept_apart([:row, :comment(each(0..6)), :row])
+}
