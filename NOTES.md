@@ -25,6 +25,7 @@
 9. Whether a `dim` line with `above` applies in a minute never depends on the speed, the pattern, the
    order of the lines or the minutes before.
 10. A design with no `above` is dimmed by the clock alone, however much of it is lit.
+11. No row that follows a commented-out `icon at` line is added to an icon that already had rows.
 
 ## Other rules that a user would notice
 - A run starts at midnight, playing at an hour a second, and stops at its end. Space then replays it.

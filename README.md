@@ -60,6 +60,10 @@ plain lit minutes, so `b` shows what the dimming gains.
 | `dim to N% above M%` | The same, but only in the minutes when more than M% of the screen's pixels are lit. |
 | `pattern NAME every N: X,Y ...` | Shifts the face by each X,Y in turn, for N minutes each. |
 
+Once an icon has a row, a line that's only a comment, and whose first two words are `icon at`, ends that
+icon. A row after it is refused, unless a new `icon` line comes between. So to comment out an icon, put
+`//` before its rows too. No other comment ends an icon.
+
 A `digits`, `hand` or `icon` line may have `brightness N%`, after any scale or length. The default is
 100%. Here and in `dim to`, N is a whole number from 1 to 100. Where elements overlap, a pixel is as
 bright as the brightest. However dim it is, it's lit, and has to stay on the screen.
@@ -137,8 +141,8 @@ Playing and reloading:
 ## What's only tested
 
 - **Reading a design,** including which files count as broken, and **which pixels an element covers,**
-  have fixed cases. Hands also get generated lengths, icons generated rows, and every time of day is
-  read.
+  have fixed cases. Hands also get generated lengths, icons generated rows with comments among them, and
+  every time of day is read.
 - **Which key does what** is compared with a model, on generated runs of keys, ticks and edits to the
   file. How often the timer ticks has fixed cases.
 - **The face, the heat map and a rejection's picture** are read back from the terminal, and each pixel

@@ -30,6 +30,9 @@ Mistake is Shown {
 type BadLine { message: Text }
 type Placed { line_number: Int, element: Element }
 
+// Whether a row of pixels would have an icon to join.
+type IconState = closed | open | commented_out
+
 // What the lines so far have said.
 type Draft {
   screen: Screen? = none,
@@ -37,7 +40,7 @@ type Draft {
   placed: List<Placed> = [],
   dims: List<Dim> = [],
   patterns: List<Pattern> = [],
-  is_in_icon: Bool = false,
+  icon: IconState = :closed,
   icon_indent: Text = "",
 }
 
@@ -48,7 +51,8 @@ pub fn parse(text: Str) -> Design {
   }
 
   for index, line in text.trim_prefix("\u{feff}").lines() {
-    (content, _comment) = line.cut_text("//")
+    (content, comment) = line.cut_text("//")
+    if content.is_blank() and comment is some(remark) { draft.read_comment(remark) }
     draft.read(content.trim_end(), index + 1) catch e {
       fail Mistake { line_number: index + 1, message: e.message }
     }
@@ -65,7 +69,7 @@ fn Draft.read(edit self, line: Str, line_number: Int) {
 
   words = line.words().list()
   keyword = words.first() else return
-  @is_in_icon = keyword == "icon"
+  if keyword == "icon" { @icon = :open } else if @icon == :open { @icon = :closed }
   match keyword {
     "screen" => {
       if @screen is not none { fail BadLine { message: "the screen is given twice" } }
@@ -90,11 +94,23 @@ fn Draft.read(edit self, line: Str, line_number: Int) {
   }
 }
 
+// An icon line that's been commented out ends the icon above, so that its rows can't join that one.
+// Before an icon's first row, it's just another place that was tried for the same icon.
+fn Draft.read_comment(edit self, comment: Str) {
+  if @icon == :open
+      and @placed[@placed.size - 1].element.shape is :icon([_, ..])
+      and comment.words().list() is ["icon", "at", ..] {
+    @icon = :commented_out
+  }
+}
+
 fn Draft.add_icon_row(edit self, indent: Str, row: Str) {
-  if not @is_in_icon {
-    fail BadLine {
+  match @icon {
+    :open => {}
+    :closed => fail BadLine {
       message: "a row of pixels has to follow an icon line, and a comment starts with //",
     }
+    :commented_out => fail BadLine { message: "the icon is commented out, but this row isn't" }
   }
 
   if not row.bytes.all(byte => byte is '#' | '.') { fail expected("only # and . in an icon's row") }

@@ -80,7 +80,8 @@ test "a row whose icon is commented out is reported with its line" {
   run_as_written()
   Stdin.after(1s, "q")
   Fs.files["my.face"] = copy "screen 12\nicon at 3,4\n####\n\n// icon at 4,8\n##\n##".bytes
-  expect main() == 1 and Log.lines == ["wear: my.face: line 6: this row's icon is commented out"]
+  expect main() == 1
+    and Log.lines == ["wear: my.face: line 6: the icon is commented out, but this row isn't"]
 }
 
 test "--days sets the length of the run" {
