@@ -820,3 +820,60 @@ test "no other comment ends an icon, and nor does one before its first row" {
     == ["3,4", "4,4", "5,4", "6,4", "3,5", "4,5"].map(pixel => "{pixel} 1,440")
   expect preview.app.trial() is :running(run) and run.hottest().size == 6
 }
+
+const runner_example = embed "../examples/runner.face"
+
+fn Preview.resize(edit self, size: (Int, Int)) -> Text {
+  @session.resize(size)
+  @press("")
+}
+
+// Returns each number, time and place on the screen, with its first column and its row.
+fn figures_in(shown: Str) -> List<(Text, Int, Int)> {
+  var found = List<(Text, Int, Int)>()
+  for row, line in shown.lines() {
+    var figure = ""
+    for column, glyph in "{line} ".char_list() {
+      if glyph is '0'..='9' | ',' | '.' | ':' | '%' | '-' | '<' {
+        figure.push_char(glyph)
+        continue
+      }
+
+      if figure.bytes.any(byte => byte.is_digit()) {
+        found.push(
+          (figure.trim_suffix(",").trim_suffix(".").trim_suffix(":"), column - figure.size, row)
+        )
+      }
+
+      figure.clear()
+    }
+  }
+
+  found
+}
+
+test "the last row that fits of the hottest pixels or the legend is whole" {
+  var preview = Preview.new(night_example.utf8_lossy(), (80, 14), days: 7)
+  expect hottest(preview.press("sw")) == ["7,4 96", "8,4 96", "9,4 96", "10,4 96", "11,4 96"]
+  _ = preview.resize((80, 12))
+  expect hottest(preview.press("s{right.repeat(50)}")) == ["7,4 4", "8,4 4", "9,4 4"]
+  _ = preview.resize((80, 19))
+  expect line_with(preview.press("e"), "██ 50%").ends_with("50% 5,040")
+}
+
+test "in a narrow terminal, the worst minute and a rejection have whole figures or none" {
+  var preview = Preview.new(runner_example.utf8_lossy(), days: 7)
+  _ = preview.press("e")
+  for columns in 40..80 {
+    shown = preview.resize((columns, 24))
+    for (row, whole) in [("Worst", "12.4% 07:08 15.5% 15% 8 56"), ("leap", "0,-5 11,4")] {
+      for (figure, _, _) in figures_in(line_with(shown, row)) { expect whole.words().has(figure) }
+    }
+  }
+}
+
+test "the edge of a dialog doesn't leave part of a figure" {
+  var preview = Preview.new(runner_example.utf8_lossy(), (60, 14), days: 7)
+  shown = preview.press("e?")
+  expect not shown.contains("│0,080") and not shown.contains("Lit 1│")
+}
