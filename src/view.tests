@@ -877,3 +877,128 @@ test "the edge of a dialog doesn't leave part of a figure" {
   shown = preview.press("e?")
   expect not shown.contains("│0,080") and not shown.contains("Lit 1│")
 }
+
+// This is small enough to be pictured in a narrow terminal, and has long figures everywhere.
+const long_figures = """
+  screen 7
+  limit 10%
+  icon at 2,3 brightness 77% during 10:47-23:59
+    ###
+    #.#
+  pattern back every 7: -1,-1
+  pattern far every 1: -63,-63
+  pattern near every 1: 0,0 -3,1
+  """
+
+// Each has its own texts: the pictures or a request for room, and the wear or a rejection.
+table Scene        | is_small: Bool | keys: Str {
+  pictured         | true           | "ew\x1b[B\x1b[B\x1b[B\x1b[B"
+  rejected         | true           | "e\x1b[F\x1b[A"
+  scrolled_back    | true           | "eb\x1b[F\x1b[A\x1b[A\x1b[A"
+  cramped          | false          | "ew"
+  cramped_rejected | false          | "eb\x1b[F"
+}
+
+fn Scene.preview(self) -> Preview {
+  text = if @is_small { long_figures } else { runner_example.utf8_lossy() }
+  var preview = Preview.new(text, days: 365)
+  _ = preview.press(@keys)
+  preview
+}
+
+type SmallColumns = Int where 40 <= it <= 100
+type SmallRows = Int where 10 <= it <= 25
+
+// Returns the figures of a terminal that has room for everything.
+fn Preview.all_figures(edit self) -> Set<Text> {
+  Set.of(figures_in(@resize((200, 40))).map(found => found.0))
+}
+
+fn Preview.expect_whole_figures(edit self, whole: Set<Text>, columns: Int, rows: Int) {
+  shown = @resize((columns, rows))
+  lines = cells(shown, columns)
+
+  // A request for room has two figures of its own.
+  diameter = @app.design.face.screen.diameter
+  pane_rows = rows - 4 - min(@app.comparison.trials.size, 5)
+  lacking = ["{2 * diameter + 22 - columns}", "{diameter.ceil_div(2) + 1 - pane_rows}"]
+  for (figure, column, row) in figures_in(shown) {
+    expect whole.has(figure) or (1 <= row <= pane_rows and lacking.has(figure))
+    expect lines[row].get(column + figure.size) != '…'
+  }
+}
+
+test "in 40 by 10 or more, every figure is one that a large terminal shows" {
+  var preview = each(Scene.all).preview()
+  whole = preview.all_figures()
+  for columns in 40..=80 {
+    for rows in [10, 11, 12, 13, 14, 15, 16, 24] {
+      preview.expect_whole_figures(whole, columns, rows)
+    }
+  }
+}
+
+test "figures are whole at any minute, under any pattern" (
+  minute: RunMinute,
+  presses: Spare,
+  columns: SmallColumns,
+  rows: SmallRows,
+) {
+  var preview = Preview.new(long_figures)
+  preview.app.jump_to(minute)
+  _ = preview.press(down.repeat(presses % 7))
+  preview.expect_whole_figures(preview.all_figures(), columns, rows)
+}
+
+// Returns what's listed beside the pictures, in the rows that they have.
+fn sidebar_of(shown: Str) -> List<List<Char>> {
+  lines = cells(shown, 200)[1..]
+  start = shown.lines()[1].cut_text("Hottest").0.char_count()
+  end = lines.find_where(line => line is ['L', 'i', 't', ..]) else panic("no share in {shown}")
+  lines[..end].map(line => copy line[start..start + 18])
+}
+
+test "every row of the hottest pixels and the legend that has room is shown whole" {
+  var preview = each(Scene.pictured, Scene.cramped).preview()
+  whole = sidebar_of(preview.resize((200, 40)))
+  for columns in [40, 41, 59, 80] {
+    for rows in 10..=25 {
+      expect sidebar_of(preview.resize((columns, rows))) == whole[..rows - 9]
+    }
+  }
+}
+
+fn cells(shown: Str, columns: Size) -> List<List<Char>> {
+  shown.lines().map(line => line.pad_end(columns).char_list())
+}
+
+fn expect_only_covered(before: Str, shown: Str, columns: Size) {
+  lines = cells(shown, columns)
+  top = lines.find_where(line => line.has('╭')) else panic("no dialog in {shown}")
+  bottom = lines.find_where(line => line.has('╰')) else panic("no dialog in {shown}")
+  start = lines[top].find('╭') else panic("no corner")
+  end = (lines[top].find('╮') else panic("no corner")) + 1
+
+  var expected = cells(before, columns)
+  for (figure, column, row) in figures_in(before) {
+    if top <= row <= bottom and column < end and column + figure.size > start {
+      for at in column..column + figure.size { expected[row][at] = ' ' }
+    }
+  }
+
+  for row in top..=bottom {
+    for column in start..end { expected[row][column] = lines[row][column] }
+  }
+
+  expect lines == expected
+}
+
+test "a dialog hides each figure whole or not at all, and changes nothing else beside it" {
+  var preview = each(Scene.pictured, Scene.rejected, Scene.scrolled_back, Scene.cramped).preview()
+  (key, rows) = (each("?", "r"), each(10, 14, 24))
+  for columns in 40..=92 {
+    before = preview.resize((columns, rows))
+    expect_only_covered(before, preview.press(key), columns)
+    expect preview.press("\x1b") == before
+  }
+}
