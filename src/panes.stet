@@ -4,6 +4,7 @@ import extra/tui { Style }
 import ./app { App }
 import ./clock
 import ./face { Face }
+import ./figures
 import ./gray
 import ./heat
 import ./pattern { Rejection }
@@ -17,6 +18,7 @@ const pushed_off = Ink { color: :numbered(196), strength: gray.white.strength + 
 const gap = 2
 const sidebar_columns = 18
 const hottest_listed = 6
+const legend_row = hottest_listed + 2
 const legend_percents = [100, 50, 25, 10, 1]
 
 // This holds a title with any shift, so the panes don't move while the face does.
@@ -66,7 +68,7 @@ fn ask_for_room(face: Face, columns: Size, rows: Size) {
   amounts = lacking
     .filter(((count, _)) => count > 0)
     .map(((count, noun)) => count.with_noun(noun, "{noun}s"))
-  ui.text("The pictures need {amounts.join(" and ")}.", width: :fill)
+  figures.paragraph("The pictures need {amounts.join(" and ")}.")
 }
 
 fn pane(title: Str, face: Face, room: Room, ink_of: fn(Point) -> Ink) {
@@ -91,7 +93,7 @@ fn face_pane(app: App, wear: Wear, room: Room) {
     wear.face.frames[app.time_of_day()].map((pixel, shown) => (pixel.plus(shift), shown))
   )
   pane(
-    "Face, shifted {shift}",
+    figures.shorten("Face, shifted {shift}", room.columns),
     wear.face.value,
     room,
     pixel => gray.ink(shifted.get(pixel) else return picture.unlit),
@@ -109,46 +111,43 @@ fn heat_pane(wear: Wear, total_minutes: Size, room: Room) {
 
 // Shows the face unshifted, since the pixels to look at would otherwise be out of sight.
 fn rejection_pane(face: Face, reason: Rejection, room: Room) {
-  pane("Face at {clock.format(reason.time)}", face, room, pixel => {
+  title = figures.shorten("Face at {clock.format(reason.time)}", room.columns)
+  pane(title, face, room, pixel => {
     shown = face.frames[reason.time].get(pixel) else return picture.unlit
     if face.screen.has(pixel.plus(reason.shift)) { gray.ink(shown) } else { pushed_off }
   })
 }
 
 fn explain_rejection(name: Str, reason: Rejection, has_picture: Bool) {
+  why = "Pixel {reason.pixel} is lit at {clock.format(reason.time)}, and the shift {reason.shift} pushes it to {reason.pixel.plus(reason.shift)}, outside the round screen."
+  key = if has_picture { "\n\nThe pixels that this shift pushes off are red." } else { "" }
   ui.column(width: :fill, gap: 1, () => {
     ui.label("Rejected: {name}", style: heading)
-    ui.text(
-      "Pixel {reason.pixel} is lit at {clock.format(reason.time)}, and the shift {reason.shift} pushes it to {reason.pixel.plus(reason.shift)}, outside the round screen."
-    )
-    if has_picture { ui.text("The pixels that this shift pushes off are red.") }
+    figures.paragraph("{why}{key}")
   })
 }
 
+// A canvas just leaves out the rows that don't fit. A column would put an ellipsis over the last
+// digit of the row above them.
 fn sidebar(wear: Wear, total_minutes: Size) {
-  ui.column(width: :fixed(sidebar_columns), () => {
-    ui.label("Hottest  Wear, min", style: heading)
-    hottest = wear.hottest()
-    for rank in 0..hottest_listed {
-      if hottest.get(rank) is some(hot) {
-        swatch("{hot.pixel}", hot.amount, total_minutes)
-      } else {
-        ui.label(" ")
-      }
+  ui.canvas(width: :fixed(sidebar_columns), (edit frame) => {
+    frame.put(0, 0, "Hottest  Wear, min", heading)
+    for rank, hot in wear.hottest().first_items(hottest_listed) {
+      frame.put_row(0, 1 + rank, swatch("{hot.pixel}", hot.amount, total_minutes))
     }
 
-    ui.label(" ")
-    ui.label("Share of full wear", style: heading)
-    for percent in legend_percents {
-      swatch("{percent}%", full_wear(total_minutes * percent / 100), total_minutes)
+    frame.put(0, legend_row, "Share of full wear", heading)
+    for index, percent in legend_percents {
+      amount = full_wear(total_minutes * percent / 100)
+      frame.put_row(0, legend_row + 1 + index, swatch("{percent}%", amount, total_minutes))
     }
   })
 }
 
-fn swatch(name: Str, amount: Int, total_minutes: Size) {
+fn swatch(name: Str, amount: Int, total_minutes: Size) -> List<tui.Run> {
   color = heat.ink(amount, full_wear(total_minutes)).color
-  ui.styled_text([
+  [
     tui.Run { text: "██ ", style: Style { color } },
     tui.Run { text: "{name.pad_end(7)}{whole_minutes(amount).with_commas().pad_start(8)}" },
-  ])
+  ]
 }

@@ -3,6 +3,7 @@ import extra/term_ui as ui
 import extra/tui { Style }
 import ./app { App }
 import ./comparison { Trial }
+import ./figures
 import ./pattern { Rejection }
 import ./wear { Wear, full_wear, whole_minutes }
 
@@ -44,8 +45,9 @@ fn show_rows(edit app: App, columns: Size) {
 
 fn result(trial: Trial, still_peak: Int, bar_columns: Size) {
   match trial {
-    :running(wear) => ui.label(summary(wear, still_peak, bar_columns))
-    :rejected(_, reason) => ui.label("rejected: {explain(reason)}", style: Style { color: :red })
+    :running(wear) => figures.label(summary(wear, still_peak, bar_columns))
+    :rejected(_, reason) =>
+      figures.label("rejected: {explain(reason)}", style: Style { color: :red })
   }
 }
 

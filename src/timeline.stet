@@ -5,6 +5,7 @@ import ./app { App }
 import ./brightness { full_brightness }
 import ./clock { TimeOfDay, minutes_per_day }
 import ./crowding { Crowding }
+import ./figures
 
 const bars = ["▁", "▂", "▃", "▄", "▅", "▆", "▇", "█"]
 
@@ -22,10 +23,10 @@ pub fn show(app: App) {
       ui.label("Lit {share(crowding, now)}", style: Style { bold: true }, width: :fixed(19))
     }
 
-    ui.label("Worst {clock.format(crowding.worst())}, {share(crowding, crowding.worst())} ")
+    figures.label("Worst {clock.format(crowding.worst())}, {share(crowding, crowding.worst())} ")
     each_day = crowding.minutes_within(minutes_per_day).with_commas()
     so_far = crowding.minutes_within(app.elapsed()).with_commas()
-    ui.label("Over {crowding.limit}%: {each_day} min/day, {so_far} so far")
+    figures.label("Over {crowding.limit}%: {each_day} min/day, {so_far} so far")
   })
 
   ui.row(gap: 1, () => {
