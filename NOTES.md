@@ -26,6 +26,7 @@
    order of the lines or the minutes before.
 10. A design with no `above` is dimmed by the clock alone, however much of it is lit.
 11. No row that follows a commented-out `icon at` line is added to an icon that already had rows.
+12. In 40 by 10 or more, the screen never shows part of a number, a time or a place.
 
 ## Other rules that a user would notice
 - A run starts at midnight, playing at an hour a second, and stops at its end. Space then replays it.
@@ -69,6 +70,8 @@
 - The pictures grow with the terminal. If they don't fit, it says how much room they need, and the
   numbers carry on. A terminal of under 10 rows may have no room to say so.
 - In 80 by 24, a pattern's name can have 18 letters, and a wider terminal shows more. In a smaller
-  one, text that doesn't fit ends in `…`.
+  one, text that doesn't fit ends in `…`, which never touches a figure. A row of the hottest pixels or
+  the legend is shown whole if it has room, and nothing marks the rows that are left out.
+- A figure that a dialog would partly cover is hidden until the dialog closes.
 - The program exits with 1 if it can't load the design or use the terminal, with 2 for a wrong command
   line, and with 130 after Ctrl-C.

@@ -155,7 +155,8 @@ Playing and reloading:
   minutes and the heat colors have fixed cases.
 - **The layout** is checked at generated sizes: that nothing is cut off in 80 by 24 or more, for a face
   of one pixel and names of up to 18 letters, and that the room it asks for is exactly what the pictures
-  need.
+  need. From 40 by 10 up, the screens of two designs are read back to see that no figure is cut, whether by
+  the terminal's edge or by a dialog.
 - **The built program** is run on a real terminal, once with the largest screen for the most days, in
   both views.
 

@@ -20,6 +20,9 @@ pub fn show(edit app: App) {
   ui.with_size(height: :fixed(rows), (columns, _) => show_rows(edit app, columns))
 }
 
+// The lowest pattern that's in view, if any is.
+pub fn last_shown() -> Size? { Size.of(ui.visible_items("patterns").1 - 1) }
+
 fn show_rows(edit app: App, columns: Size) {
   trials = app.comparison.trials
   :running(still) = trials[0] else panic("a face that stays still always fits")

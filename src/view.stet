@@ -5,6 +5,7 @@ import extra/tui { Style }
 import ./app { App }
 import ./clock
 import ./design_file
+import ./figures
 import ./panes
 import ./pattern_list
 import ./timeline
@@ -37,15 +38,47 @@ pub fn show(edit app: App, path: Path) {
 
   claim never uses files except [io.stat, io.read_text]
 
+  main_screen(edit app)
+  handle_keys(edit app, path)
+  if app.notice is some(:help | :not_reloaded(_)) { backdrop(edit app, path) }
+  dialog(edit app, path)
+  if app.is_playing() and ui.every("beat", app.speed.beat) { app.beat() }
+}
+
+fn main_screen(edit app: App) {
   clock_line(app)
   panes.show(app)
   timeline.show(app)
   pattern_list.show(edit app)
   status_line(edit app)
-  handle_keys(edit app, path)
+}
+
+fn dialog(edit app: App, path: Path) {
   if app.notice == :help { help_dialog(edit app) }
   if app.notice is some(:not_reloaded(message)) { reload_dialog(edit app, path, message) }
-  if app.is_playing() and ui.every("beat", app.speed.beat) { app.beat() }
+}
+
+// Covers the main screen with a copy that lacks the figures which the dialog would cut. A widget
+// can't tell where it is, so both are drawn off the screen to find out.
+fn backdrop(edit app: App, path: Path) {
+  last_shown = pattern_list.last_shown()
+  theme = ui.Theme { selection: ui.theme().inactive_selection }
+  ui.overlay(:top_left, width: :fill, height: :fill, () => ui.canvas((edit frame) => {
+    size = (frame.columns, frame.rows)
+    var session = ui.Session.new(size, theme), front = ui.Session.new(size)
+
+    // Selecting the lowest row that's in view scrolls this list as far as the real one. The second
+    // round puts the selection back.
+    for index in [last_shown else app.selected, app.selected] {
+      app.select(index)
+      frame =
+        session.render((edit provider) => with ui.View = edit provider { main_screen(edit app) })
+    }
+
+    figures.erase_covered(edit frame, front.render((edit provider) => with ui.View = edit provider {
+      dialog(edit app, path)
+    }))
+  }))
 }
 
 fn handle_keys(edit app: App, path: Path) {

@@ -1002,3 +1002,10 @@ test "a dialog hides each figure whole or not at all, and changes nothing else b
     expect preview.press("\x1b") == before
   }
 }
+
+test "the help can open straight after a reload that leaves fewer patterns" {
+  var preview = Preview.new(long_figures, (80, each(3, 24)))
+  _ = preview.press(down.repeat(6))
+  save_design(dot_face)
+  expect preview.press("r?").contains("Keys") and preview.app.selected == 0
+}
