@@ -1009,3 +1009,24 @@ test "the help can open straight after a reload that leaves fewer patterns" {
   save_design(dot_face)
   expect preview.press("r?").contains("Keys") and preview.app.selected == 0
 }
+
+test "a second reload restarts the notice" {
+  save_design(clock_face)
+  var preview = Preview.new(clock_face)
+  _ = preview.press("er")
+  expect preview.wait(1800ms).contains("Reloaded")
+  _ = preview.press("r")
+  expect preview.wait(1500ms).contains("Reloaded")
+  expect not preview.wait(1500ms).contains("Reloaded")
+}
+
+// The session's clock stands still while it handles a key, as the real one's does. So the time that
+// a reload takes has passed by the next frame.
+test "the time that a reload takes isn't taken from its notice" {
+  save_design(clock_face)
+  var preview = Preview.new(clock_face)
+  _ = preview.press("er")
+  preview.session.advance(each(1400ms, 8s))
+  expect preview.press("").contains("Reloaded") and preview.wait(1500ms).contains("Reloaded")
+  expect not preview.wait(1500ms).contains("Reloaded")
+}

@@ -35,6 +35,11 @@ try:
     press(b"", b"TOO MUCH")
     press(b"e", b"peak 525,600 min")
     press(b"r", b"Reloaded")
+
+    # The reload is slow, and the notice's time starts only once it's drawn.
+    drawn = time.monotonic()
+    press(b"", b"r reload")
+    assert time.monotonic() - drawn > 1.5, "the notice went too soon"
     press(b"w", b"peak 524,160 min")
     press(b"s", b"no wear yet")
 
