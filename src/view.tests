@@ -1030,3 +1030,44 @@ test "the time that a reload takes isn't taken from its notice" {
   expect preview.press("").contains("Reloaded") and preview.wait(1500ms).contains("Reloaded")
   expect not preview.wait(1500ms).contains("Reloaded")
 }
+
+type Tenths = Int where 0 <= it <= 30
+
+// `reload` says how long its work takes. `glance_and_reload` first opens and closes the help.
+type NoticeStep = reload(Tenths) | wait(Tenths) | pause | view | glance_and_reload
+
+// After these steps, it watches until any notice should have gone.
+fn expect_notice_times(steps: [NoticeStep]) {
+  save_design(quarter_dot)
+  var preview = Preview.new(quarter_dot)
+
+  // The tenths of a second since the last reload's result was drawn.
+  var age: Int? = none
+  for step in List.filled_by(steps.size + 21, index => steps.get(index) else NoticeStep.wait(1)) {
+    shown = match step {
+      :reload(_) => preview.press("r")
+      :glance_and_reload => preview.press("??r")
+      :wait(tenths) => preview.wait(100ms * tenths)
+      :pause => preview.press(" ")
+      :view => preview.press("b")
+    }
+
+    if step is :reload(tenths) { preview.session.advance(100ms * tenths) }
+    if step is :reload(_) | :glance_and_reload { age = 0 }
+    if step is :wait(tenths) { age = age.map(before => before + tenths) }
+    if age != 20 {
+      expect shown.contains("Reloaded") == (age is some(tenths) and tenths < 20)
+    }
+  }
+}
+
+test "the notice is there for 2 seconds from when the last reload was drawn" (
+  steps: [NoticeStep; 6],
+) {
+  expect_notice_times(steps)
+}
+
+test "a reload that was waiting behind a slow one has its own 2 seconds" {
+  second: NoticeStep = each(:reload(30), :glance_and_reload)
+  expect_notice_times([each(:pause, :view), :reload(30), second])
+}
