@@ -52,6 +52,8 @@
   run, `n` goes back to the day's first. It does nothing if too much is never lit.
 - A reload keeps the minute, the speed, the pause, the view and the watched pattern. If that pattern's
   name is gone, it shows `still`.
+- After a reload that works, "Reloaded" stays for about 2 seconds from when its result is drawn, paused
+  or playing. The help or a failed reload replaces it.
 - A run opens dimmed. `b` keeps the minute, the speed, the pause and the watched pattern, and the top
   line says "undimmed" for as long as that view is on.
 - A design can come through a pipe at the start, but only a plain file can be reloaded.

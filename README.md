@@ -144,7 +144,7 @@ Playing and reloading:
   have fixed cases. Hands also get generated lengths, icons generated rows with comments among them, and
   every time of day is read.
 - **Which key does what** is compared with a model, on generated runs of keys, ticks and edits to the
-  file. How often the timer ticks has fixed cases.
+  file. So is how long a reload's notice stays. How often the timer ticks has fixed cases.
 - **The face, the heat map and a rejection's picture** are read back from the terminal, and each pixel
   is compared with a model of one partly dimmed design, at chosen minutes and two zooms. So are the six
   hottest pixels that are listed. The grays are checked at every brightness.

@@ -17,7 +17,7 @@ pub table Speed | beat: Duration | minutes: Size | title: Str {
 pub type Days = Int where 1 <= it <= 365
 
 // What the user is being told.
-pub type Notice = help | reloaded | not_reloaded(Text)
+pub type Notice = help | reloaded(is_drawn: Bool) | not_reloaded(Text)
 
 pub type App {
   // This is as it was loaded, whichever view is on.
@@ -30,6 +30,8 @@ pub type App {
   pub readonly speed: Speed = :medium,
   pub readonly is_paused: Bool = false,
   pub notice: Notice? = none,
+  // This tells one reload's notice from the next.
+  pub readonly reloads: Int = 0,
 }
   claim runs(@comparison, @design, @is_undimmed) and @crowding.limit == @design.limit
   claim @comparison.elapsed <= @days * minutes_per_day
@@ -171,7 +173,14 @@ pub fn App.switch_view(edit self) {
 
   var fresh = App.new(@design, @days, not @is_undimmed)
   fresh.comparison.seek(@elapsed())
-  self = App { ..fresh, selected: @selected, speed: @speed, is_paused: @is_paused, notice: @notice }
+  self = App {
+    ..fresh,
+    selected: @selected,
+    speed: @speed,
+    is_paused: @is_paused,
+    notice: @notice,
+    reloads: @reloads,
+  }
 }
 
 // Pauses at this minute of the run. There's nothing before the start or after the end to go to.
@@ -252,6 +261,7 @@ pub fn App.reload(edit self, design: Design) {
     selected: watched else 0,
     speed: @speed,
     is_paused: @is_paused,
-    notice: :reloaded,
+    notice: :reloaded(is_drawn: false),
+    reloads: @reloads + 1,
   }
 }

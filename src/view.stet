@@ -135,10 +135,15 @@ fn reload_dialog(edit app: App, path: Path, message: Str) {
 }
 
 fn status_line(edit app: App) {
-  if app.notice != :reloaded { return ui.label(key_summary, style: dim) }
+  some(:reloaded(is_drawn)) = app.notice else return ui.label(key_summary, style: dim)
 
   ui.label("Reloaded. The wear so far has been counted again.", style: Style { color: :green })
-  if ui.after("reloaded", notice_time) { app.notice = none }
+
+  // A timer counts from the key, and so includes the reload's work. So the notice's time starts at
+  // a short timer, which can't fire until this frame has been drawn.
+  if ui.after("reload {app.reloads}", if is_drawn { notice_time } else { 1ms }) {
+    app.notice = if is_drawn { none } else { :reloaded(is_drawn: true) }
+  }
 }
 
 fn clock_line(app: App) {
