@@ -1071,3 +1071,17 @@ test "a reload that was waiting behind a slow one has its own 2 seconds" {
   second: NoticeStep = each(:reload(30), :glance_and_reload)
   expect_notice_times([each(:pause, :view), :reload(30), second])
 }
+
+// Returns the codes that a terminal of 16 colors is sent for the face's lit pixels.
+fn lit_in_16_colors(level: Level) -> Text {
+  var preview = Preview.new("screen 10\nicon at 3,4 brightness {level}%\n####\n####")
+  lit = preview.frame().runs()[6].first_where(run => run.text.contains("█"))
+    else panic("nothing is lit")
+  tui.format_runs([lit], :ansi16)
+}
+
+test "in 16 colors, a dimmed pixel is neither bright white nor black" {
+  expect lit_in_16_colors(100).contains("97")
+  dimmed = lit_in_16_colors(each(99, 80, 77, 1))
+  expect not dimmed.contains("97") and not dimmed.contains("30")
+}
