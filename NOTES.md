@@ -27,6 +27,8 @@
 10. A design with no `above` is dimmed by the clock alone, however much of it is lit.
 11. No row that follows a commented-out `icon at` line is added to an icon that already had rows.
 12. In 40 by 10 or more, the screen never shows part of a number, a time or a place.
+13. In 16 colors or more, on the face and in a rejection's picture, only full brightness is white, a
+    brighter pixel never looks darker, and the dimmest can be told from an unlit one.
 
 ## Other rules that a user would notice
 - A run starts at midnight, playing at an hour a second, and stops at its end. Space then replays it.
@@ -58,8 +60,6 @@
   line says "undimmed" for as long as that view is on.
 - A design can come through a pipe at the start, but only a plain file can be reloaded.
 - Pattern names can't repeat, and the built-in ones can't be redefined.
-- On the face, and in a rejection's picture, a brighter pixel never looks darker, and the dimmest can be
-  told from an unlit one. Only full brightness is white.
 - Heat colors are scaled to the whole run at full brightness, and are the same under every pattern and
   in both views. Any wear at all shows. The legend has the colors of the whole minutes that it lists.
 - Wear is shown in whole minutes, rounded down, and is never labeled as time lit. Order, ties, colors

@@ -9,8 +9,11 @@ patterns for nudging the face around side by side.
     tmp/main examples/night.face
     tmp/main examples/pilot.face --days 30
 
-A run is 7 days, or from 1 to 365 with `--days`. It needs a color terminal. The first two examples
-fit in 80 by 24, and the third in 104 by 31. `night.face` is the one that's dimmed.
+A run is 7 days, or from 1 to 365 with `--days`. The first two examples fit in 80 by 24, and the
+third in 104 by 31. `night.face` is the one that's dimmed.
+
+The pictures need a terminal of 256 colors to be read well. In 16, wear of 50% and of 100% look alike,
+and with `NO_COLOR`, lit pixels may not show.
 
 | Key | |
 |-|-|
@@ -147,7 +150,7 @@ Playing and reloading:
   file. So is how long a reload's notice stays. How often the timer ticks has fixed cases.
 - **The face, the heat map and a rejection's picture** are read back from the terminal, and each pixel
   is compared with a model of one partly dimmed design, at chosen minutes and two zooms. So are the six
-  hottest pixels that are listed. The grays are checked at every brightness.
+  hottest pixels that are listed. The grays are checked at every brightness, in 16 colors and in more.
 - **The undimmed view's screen** is compared with that of the plain design, for four designs. That a
   run opens dimmed, and that the screen says "undimmed", are checked with the keys.
 - **The chart** is checked column by column for one crowded minute, at generated times and widths. The

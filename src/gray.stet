@@ -2,10 +2,11 @@
 import ./brightness { Brightness, full_brightness }
 import ./picture { Ink }
 
-// The terminal's colors from this one to 255 are ever lighter grays. The darker ones before it are
-// too like an unlit pixel.
+// The terminal's colors between these are ever lighter grays. Those before them are too like an
+// unlit pixel, and those after them turn white in 16 colors.
 const darkest = 240
-const grays = 256 - darkest
+const lightest = 253
+const grays = lightest - darkest + 1
 
 // Only full brightness is white.
 pub const white = Ink { color: :numbered(231), strength: grays + 1 }

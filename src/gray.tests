@@ -30,7 +30,7 @@ test "the dimmest pixel is plainly lighter than an unlit one, even in 16 colors"
 
 test "the usual levels look different" {
   shown: List<Brightness> = [1, 100, 1000, 2500, 5000, 7500, 9999, 10_000]
-  expect shown.map(each => lightness(ink(each))) == [88, 98, 138, 168, 198, 218, 238, 255]
+  expect shown.map(each => lightness(ink(each))) == [88, 98, 128, 158, 178, 208, 218, 255]
 }
 
 // Returns the lightness that a terminal is sent for this ink, as a character or as a background.
