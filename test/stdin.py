@@ -1,0 +1,61 @@
+#!/usr/bin/env python3
+"""Gives the built program, $PROGRAM, a design on standard input, and types on its terminal."""
+import fcntl
+import os
+import pty
+import select
+import signal
+import struct
+import termios
+import time
+
+# This is examples/runner.face, without its comments.
+DESIGN = """screen 27
+digits HH:MM at 5,11
+icon at 11,4\n##.##\n#####\n.###.\n..#..
+icon at 12,18 during 22:00-07:00\n.##\n##.\n##.\n.##
+digits 84 at 10,18 during 07:00-22:00
+icon at 5,6 during 06:45-07:15\n.##.\n.##.\n####
+pattern leap every 15: 0,0 5,0 0,5 -5,0 0,-5
+"""
+
+with open("runner.face", "w") as design:
+    design.write(DESIGN)
+
+
+def run(command, steps, exit_code):
+    """Runs a shell command on a terminal. Each step is some keys, and the texts that they bring."""
+    shell, keyboard = pty.fork()
+    if shell == 0:
+        fcntl.ioctl(0, termios.TIOCSWINSZ, struct.pack("4H", 24, 80, 0, 0))
+        os.execvp("sh", ["sh", "-c", command.replace("wear", '"$PROGRAM"') + '; echo "exit $?."'])
+
+    try:
+        output = b""
+        for keys, *expected in steps + [("", f"exit {exit_code}.")]:
+            if keys:
+                output = b""
+                os.write(keyboard, keys.encode())
+            deadline = time.monotonic() + 20
+            while not all(text.encode() in output for text in expected):
+                assert time.monotonic() < deadline, f"{command}: no {expected} in {output[-300:]}"
+                if select.select([keyboard], [], [], 0.1)[0]:
+                    try:
+                        output += os.read(keyboard, 65536)
+                    except OSError:
+                        raise AssertionError(f"{command}: ended with {output[-300:]}") from None
+    finally:
+        os.killpg(shell, signal.SIGKILL)
+        os.waitpid(shell, 0)
+        os.close(keyboard)
+
+
+PEAKS = ("peak  10,080 min", "peak   6,240 min")
+
+# Ctrl-L draws the whole screen again.
+PLAYS = [("", "playing"), ("e", *PEAKS), ("r", "Not reloaded"), ("\x1b", "Face"), ("\x0c", *PEAKS), ("q",)]
+
+run("cat runner.face | wear /dev/stdin", PLAYS, 0)
+run("wear /dev/stdin < runner.face", PLAYS, 0)
+run("echo screen 99 | wear /dev/stdin", [("", "line 1: ")], 1)
+run("cat runner.face | wear -", [("", "isn't accepted")], 2)
