@@ -58,7 +58,8 @@
   or playing. The help or a failed reload replaces it.
 - A run opens dimmed. `b` keeps the minute, the speed, the pause and the watched pattern, and the top
   line says "undimmed" for as long as that view is on.
-- A design can come through a pipe at the start, but only a plain file can be reloaded.
+- A design can come through a pipe at the start, but only a plain file can be reloaded, and never as
+  `/dev/stdin`. Standard input has to be either the terminal or the design. `-` is refused.
 - Pattern names can't repeat, and the built-in ones can't be redefined.
 - Heat colors are scaled to the whole run at full brightness, and are the same under every pattern and
   in both views. Any wear at all shows. The legend has the colors of the whole minutes that it lists.

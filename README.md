@@ -8,9 +8,11 @@ patterns for nudging the face around side by side.
     tmp/main examples/runner.face
     tmp/main examples/night.face
     tmp/main examples/pilot.face --days 30
+    cat examples/runner.face | tmp/main /dev/stdin
 
 A run is 7 days, or from 1 to 365 with `--days`. The first two examples fit in 80 by 24, and the
-third in 104 by 31. `night.face` is the one that's dimmed.
+third in 104 by 31. `night.face` is the one that's dimmed. A design that's piped in, or redirected
+with `<`, takes its keys from the terminal, and can't be reloaded.
 
 The pictures need a terminal of 256 colors to be read well. In 16, wear of 50% and of 100% look alike,
 and with `NO_COLOR`, lit pixels may not show.
@@ -161,7 +163,7 @@ Playing and reloading:
   need. From 40 by 10 up, the screens of two designs are read back to see that no figure is cut, whether by
   the terminal's edge or by a dialog.
 - **The built program** is run on a real terminal, once with the largest screen for the most days, in
-  both views.
+  both views, and with designs on standard input.
 
 The program isn't proved free of panics. Indexes, overflow and `require` lines are checked at run
 time, and a proof says nothing about a call that fails one.

@@ -5,7 +5,21 @@ import ./design { Design }
 pub data LoadError { message: Text }
 
 pub fn load(path: Path) -> Design {
-  text = io.read_text(path) catch e { fail LoadError { message: e.unquoted() } }
+  text = read_first(path) catch e { fail LoadError { message: e.unquoted() } }
+  parse(path, text)
+}
+
+// A design that's piped or redirected is read as standard input, and not by its name. The terminal
+// only takes over as standard input once that's been read to its end.
+fn read_first(path: Path) -> Text {
+  if Terminal.is_terminal(:input) or not io.is_same_file(path, "/dev/stdin") {
+    return io.read_text(path)
+  }
+
+  io.read_stdin().into_text() else fail io.error(path, :not_utf8)
+}
+
+fn parse(path: Path, text: Str) -> Design {
   design.parse(text) catch e { fail LoadError { message: "{path.display()}: {e}" } }
 }
 
@@ -17,5 +31,6 @@ pub fn load_again(path: Path) -> Design {
     fail LoadError { message: "{path.display()}: only a plain file can be reloaded" }
   }
 
-  load(path)
+  text = io.read_text(path) catch e { fail LoadError { message: e.unquoted() } }
+  parse(path, text)
 }

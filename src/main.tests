@@ -10,7 +10,7 @@ fn disk_with_design() -> FakeDisk {
 }
 
 with Env = FakeEnv { vars: Map(), arguments: ["my.face"] },
-  Fs, Disk = disk_with_design(),
+  Fs, Disk, FileInfo = disk_with_design(),
   Log = FakeLog.new(),
   Signals = FakeSignals.new(),
   Stdin = FakeStdin { input: [], stays_open: true },

@@ -57,5 +57,8 @@ PLAYS = [("", "playing"), ("e", *PEAKS), ("r", "Not reloaded"), ("\x1b", "Face")
 
 run("cat runner.face | wear /dev/stdin", PLAYS, 0)
 run("wear /dev/stdin < runner.face", PLAYS, 0)
+run("cat runner.face | wear /dev/fd/0", PLAYS, 0)
+run("(head -n 2 runner.face; sleep 1; tail -n +3 runner.face) | wear /dev/stdin", PLAYS, 0)
+run("yes | wear runner.face", [("", "can't use the terminal")], 1)
 run("echo screen 99 | wear /dev/stdin", [("", "line 1: ")], 1)
 run("cat runner.face | wear -", [("", "isn't accepted")], 2)
