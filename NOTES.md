@@ -1,13 +1,7 @@
 # Notes
 
 ## Open questions about the spec
-- Should `above M%` go by the share that's left after `brightness` and the other `dim` lines? The
-  ticket's "before any line with `above` takes effect" suggests so, but that breaks rule 7. Take 9 of 80
-  pixels and `dim to 50% above 10%`. They're shown at 50%. Turned down to `brightness 80%`, their share
-  would be 9%, the line would stop applying, and they'd be shown at 80%. So the rule is kept, and
-  `above` counts each lit pixel in full, which shows them at 40%. The two readings differ only in
-  minutes when the undimmed share is over M% and the share after that other dimming isn't, and none of
-  the ticket's cases has one. To preview a watch that goes by brightness, rule 7 would have to give way.
+None.
 
 ## Rules that must always hold
 1. A pixel's wear is exactly the sum of its brightness over the minutes so far, at every speed and
