@@ -20,8 +20,11 @@ pub fn show(edit app: App) {
   ui.with_size(height: :fixed(rows), (columns, _) => show_rows(edit app, columns))
 }
 
-// The lowest pattern that's in view, if any is.
-pub fn last_shown() -> Size? { Size.of(ui.visible_items("patterns").1 - 1) }
+// If the list has been scrolled, returns the lowest pattern that's in view.
+pub fn scrolled_to() -> Size? {
+  (first, end) = ui.visible_items("patterns")
+  if 0 < first < end { end - 1 } else { none }
+}
 
 fn show_rows(edit app: App, columns: Size) {
   trials = app.comparison.trials

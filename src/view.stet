@@ -61,15 +61,19 @@ fn dialog(edit app: App, path: Path) {
 // Covers the main screen with a copy that lacks the figures which the dialog would cut. A widget
 // can't tell where it is, so both are drawn off the screen to find out.
 fn backdrop(edit app: App, path: Path) {
-  last_shown = pattern_list.last_shown()
+  // Selecting the lowest row that's in view scrolls the copy's list as far as the real one. The
+  // last round puts the selection back.
+  selections: List<Size> = if pattern_list.scrolled_to() is some(lowest) {
+    [lowest, app.selected]
+  } else {
+    [app.selected]
+  }
+
   theme = ui.Theme { selection: ui.theme().inactive_selection }
   ui.overlay(:top_left, width: :fill, height: :fill, () => ui.canvas((edit frame) => {
     size = (frame.columns, frame.rows)
     var session = ui.Session.new(size, theme), front = ui.Session.new(size)
-
-    // Selecting the lowest row that's in view scrolls this list as far as the real one. The second
-    // round puts the selection back.
-    for index in [last_shown else app.selected, app.selected] {
+    for index in selections {
       app.select(index)
       frame =
         session.render((edit provider) => with ui.View = edit provider { main_screen(edit app) })
