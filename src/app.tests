@@ -1,4 +1,6 @@
-const clock_face = """
+import ./helpers { app_of }
+
+const dimmed_clock = """
   screen 29
   digits HH:MM at 6,12
   hand minute at 14,14 length 9 brightness 33%
@@ -6,11 +8,9 @@ const clock_face = """
   pattern hop every 7: 0,0 2,1 -1,2
   """
 
-fn app_of(text: Str, days: Days = 2) -> App { App.new(design.parse(text), days) }
-
 test "every speed leaves the same wear, and stops at the end" {
   set_time_limit(120s)  // With --coverage, the claims are run at every beat too.
-  var app = app_of(clock_face), jumped = app_of(clock_face)
+  var app = app_of(dimmed_clock), jumped = app_of(dimmed_clock)
   app.speed = each(Speed.all)
 
   // No speed but the slowest two divides what's left.
@@ -35,7 +35,7 @@ test "the speed stops at the slowest and the fastest" {
 }
 
 test "nothing is counted during a pause" {
-  var app = app_of(clock_face)
+  var app = app_of(dimmed_clock)
   app.beat()
   app.toggle_pause()
   app.beat()
@@ -43,7 +43,7 @@ test "nothing is counted during a pause" {
 }
 
 test "a step can't leave the run, and a finished run can be played again" {
-  var app = app_of(clock_face)
+  var app = app_of(dimmed_clock)
   app.jump_to(-1)
   expect app.elapsed() == 0
   app.jump_to(2880)
@@ -56,7 +56,7 @@ test "a step can't leave the run, and a finished run can be played again" {
 test "a reload is the same as having run the new design from the start" {
   edited =
     "screen 21\nlimit 1%\ndigits MM at 7,8\npattern new every 2: 1,1\npattern hop every 3: 0,1"
-  var app = app_of(clock_face), fresh = app_of(edited)
+  var app = app_of(dimmed_clock), fresh = app_of(edited)
   app.select(4)
   app.speed_up()
   app.jump_to(2000)
@@ -67,14 +67,14 @@ test "a reload is the same as having run the new design from the start" {
 }
 
 test "if the watched pattern is gone after a reload, the still face is shown" {
-  var app = app_of(clock_face)
+  var app = app_of(dimmed_clock)
   app.select(4)
   app.reload(design.parse("screen 5"))
   expect app.trial().pattern().name == "still"
 }
 
 // Too much is lit from midnight, and in two later stretches. The worst minute is at 18:07.
-const busy_face = """
+const three_stretches = """
   screen 5
   limit 0%
   icon at 2,2 during 00:00-00:10
@@ -86,7 +86,7 @@ const busy_face = """
   """
 
 test "the next crowded stretch is in the same day, and after its last comes its first" {
-  var app = app_of(busy_face, 365)
+  var app = app_of(three_stretches, 365)
   midnight = each(0, 1, 200, 364) * 1440
   (from, to) = each((0, 360), (359, 360), (360, 1087), (1087, 0), (1439, 0))
   app.jump_to(midnight + from)
@@ -95,14 +95,14 @@ test "the next crowded stretch is in the same day, and after its last comes its 
 }
 
 test "from the end of the run, the next crowded stretch is the last day's first" {
-  var app = app_of(busy_face, 3)
+  var app = app_of(three_stretches, 3)
   app.jump_to(3 * 1440)
   app.jump_to_next_crowded()
   expect app.elapsed() == 2 * 1440
 }
 
 test "the worst minute is in the same day" {
-  var app = app_of(busy_face, 365)
+  var app = app_of(three_stretches, 365)
   (from, day) = each((0, 0), (1439, 0), (1440, 1), (200 * 1440 + 1200, 200), (365 * 1440, 364))
   app.jump_to(from)
   app.jump_to_worst()

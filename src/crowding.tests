@@ -1,4 +1,4 @@
-import ./design
+import ./helpers { crowding_of }
 
 // The screen has 12 pixels, so each is over 8%. Three are lit all day, which is exactly 25%.
 const busy = """
@@ -15,11 +15,6 @@ const busy = """
   icon at 2,2 during 12:00-12:01
     ##
   """
-
-fn crowding_of(text: Str) -> Crowding {
-  parsed = design.parse(text)
-  Crowding.new(parsed.face.value, parsed.limit)
-}
 
 test "a minute is crowded over the limit, but not at it, and overlap doesn't count" {
   expect crowding_of(busy).is_crowded(each(0, 4, 480, 481, 720, 1430))

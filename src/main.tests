@@ -2,6 +2,7 @@
 import sockets { FakeSignals }
 import system { FakeDisk, FakeEnv, FakeLog, FakeStdin, FakeStdout }
 import unix { FakeTerminal }
+import ./helpers { each_wrong_dimming }
 
 fn disk_with_design() -> FakeDisk {
   var disk = FakeDisk.new()
@@ -57,22 +58,7 @@ test "a design that's missing or wrong is reported before the terminal is touche
 
 test "a wrong brightness or dim is reported with its line" {
   run_as_written()
-  icon = "icon at 4,4 brightness"
-  line = each(
-    "{icon} 0%\n#",
-    "{icon} 101%\n#",
-    "{icon} 50\n#",
-    "{icon} 12.5%\n#",
-    "dim to 0%",
-    "dim 50%",
-    "dim to 50% above 101%",
-    "dim to 50% above 10",
-    "dim to 50% above +10%",
-    "dim to 50% above 7.5%",
-    "dim to 50% above",
-    "dim to 50% during 12:00-22:00 above 10%",
-  )
-  Fs.files["my.face"] = copy "screen 9\n{line}".bytes
+  Fs.files["my.face"] = copy "screen 9\n{each_wrong_dimming()}".bytes
   expect main() == 1 and Log.lines[0].starts_with("wear: my.face: line 2: expected")
 }
 

@@ -1,6 +1,6 @@
 // Reads the pictures back from the terminal, and compares every pixel with a model of one face.
 import extra/tui { Color }
-import ./design
+import ./helpers { app_of, render_once }
 import ./screen { Screen }
 
 // Nothing here is symmetrical, the icons overlap, and `hop` is out of step with the clock. So a
@@ -61,10 +61,10 @@ fn model_wear(elapsed: Int) -> Map<Point, Int> {
 
 // Draws the panes in the smallest room that has this zoom.
 fn drawn(pattern: Size, minute: Int, zoom: Int = 1) -> tui.Frame {
-  var app = App.new(design.parse(lopsided), 2), session = ui.Session.new((18 * zoom + 22, 16))
+  var app = app_of(lopsided)
   app.select(pattern)
   app.jump_to(minute)
-  session.render((edit provider) => with ui.View = edit provider { show(app) })
+  render_once(app, :panes, (18 * zoom + 22, 16))
 }
 
 // Returns the colors of the upper and the lower half of each cell in a row.
@@ -194,10 +194,7 @@ test "a rejection names its time, its pixel and where that would go" {
 type Columns = Int where 60 <= it <= 160
 type Rows = Int where 3 <= it <= 40
 
-fn text_on(app: App, size: (Int, Int)) -> Text {
-  var session = ui.Session.new(size)
-  session.render((edit provider) => with ui.View = edit provider { show(app) }).text()
-}
+fn text_on(app: App, size: (Int, Int)) -> Text { render_once(app, :panes, size).text() }
 
 fn is_pictured(app: App, size: (Int, Int)) -> Bool { text_on(app, size).contains("Face") }
 
@@ -216,7 +213,7 @@ test "any pattern is pictured, or asks for exactly the room that its pictures la
 ) {
   middle = diameter / 2
   text = "screen {diameter}\nicon at {middle},{middle}\n#\npattern far every 1: 63,63"
-  var app = App.new(design.parse(text), 1)
+  var app = app_of(text, 1)
   app.select(each(0, 4))
   shown = text_on(app, (columns, rows))
   (wide, tall) = (columns + asked_for(shown, "column"), rows + asked_for(shown, "row"))

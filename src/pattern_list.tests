@@ -1,4 +1,4 @@
-import ./design
+import ./helpers { app_of, render_once, single_spaced }
 
 // Two dots take turns. `meet` brings them onto one pixel, and `far` pushes one off the screen.
 const turns = """
@@ -12,15 +12,15 @@ const turns = """
   """
 
 fn listed(selected: Size, minute: Int, text: Str = turns) -> List<Text> {
-  var app = App.new(design.parse(text), 2), session = ui.Session.new((90, 5))
+  var app = app_of(text)
   app.select(selected)
   app.jump_to(minute)
-  frame = session.render((edit provider) => with ui.View = edit provider { show(edit app) })
+  frame = render_once(app, :pattern_list, (90, 5))
 
   // This leaves out the last column, which has the scroll bar.
   var cropped = tui.Frame.new((89, 5))
   cropped.put_frame(0, 0, frame)
-  cropped.text().lines().map(line => line.words().list().join(" "))
+  cropped.text().lines().map(line => single_spaced(line))
 }
 
 test "each row has its own peak, as a share of the minutes so far and against the still face's" {

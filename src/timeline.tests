@@ -1,4 +1,4 @@
-import ./design
+import ./helpers { app_of, crowding_of, render_once, single_spaced }
 
 // The screen has 12 pixels. One is always lit, which is under the limit, and all 12 at `time`.
 fn flash_at(time: TimeOfDay) -> Text {
@@ -7,10 +7,9 @@ fn flash_at(time: TimeOfDay) -> Text {
 }
 
 fn figures(text: Str, minute: Int) -> Text {
-  var app = App.new(design.parse(text), 365), session = ui.Session.new((80, 2))
+  var app = app_of(text, 365)
   app.jump_to(minute)
-  frame = session.render((edit provider) => with ui.View = edit provider { show(app) })
-  frame.text().lines()[0].words().list().join(" ")
+  single_spaced(render_once(app, :timeline, (80, 2)).text().lines()[0])
 }
 
 test "the figures are for the minute on the face, and count the days before it" {
@@ -33,11 +32,6 @@ fn charted(crowding: Crowding, now: TimeOfDay, columns: Size) -> List<(Char, Boo
   chart(edit frame, crowding, now)
   frame.runs()[0]
     .flat_map(run => run.text.char_list().map(glyph => (glyph, run.style.color == :red)))
-}
-
-fn crowding_of(text: Str) -> Crowding {
-  parsed = design.parse(text)
-  Crowding.new(parsed.face.value, parsed.limit)
 }
 
 // A column has the minutes that end within its share of the day.

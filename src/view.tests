@@ -1,7 +1,7 @@
 import system { FakeDisk }
 import ./brightness { Level }
-import ./design
 import ./heat
+import ./helpers { app_of, each_wrong_dimming, render, single_spaced }
 import ./screen { Diameter, Point }
 import ./wear
 
@@ -16,14 +16,12 @@ const clock_face = """
 type Preview { app: App, session: ui.Session }
 
 fn Preview.new(text: Str, size: (Int, Int) = (80, 24), days: app.Days = 2) -> Preview {
-  var preview = Preview { app: App.new(design.parse(text), days), session: ui.Session.new(size) }
+  var preview = Preview { app: app_of(text, days), session: ui.Session.new(size) }
   _ = preview.frame()
   preview
 }
 
-fn Preview.frame(edit self) -> tui.Frame {
-  @session.render((edit provider) => with ui.View = edit provider { show(edit @app, "my.face") })
-}
+fn Preview.frame(edit self) -> tui.Frame { render(edit @session, edit @app, :whole) }
 
 // Returns the text on the terminal after these keys.
 fn Preview.press(edit self, keys: Str) -> Text {
@@ -289,7 +287,7 @@ test "whatever keys are pressed, the wear is what a minute-by-minute run leaves"
   }
 
   is_undimmed = actions.count(action => action == :view) % 2 == 1
-  var slow = App.new(design.parse(if is_undimmed { without_dimming(text) } else { text }), 2)
+  var slow = app_of(if is_undimmed { without_dimming(text) } else { text }, 2)
   for minute in 1..=preview.app.elapsed() { slow.jump_to(minute) }
   expect preview.app.comparison == slow.comparison
 }
@@ -401,7 +399,7 @@ fn expect_model_agrees(steps: [Step]) {
   }
 
   text = model.edition.text
-  var fresh = App.new(design.parse(if model.is_undimmed { without_dimming(text) } else { text }), 2)
+  var fresh = app_of(if model.is_undimmed { without_dimming(text) } else { text }, 2)
   fresh.jump_to(model.minute)
   expect preview.app.comparison == fresh.comparison and preview.app.crowding == fresh.crowding
 }
@@ -474,7 +472,7 @@ test "patterns whose names begin alike can be told apart" {
 
 test "a year of crowded minutes fits in 80 columns" {
   var preview = Preview.new("screen 1")
-  preview.app = App.new(design.parse("screen 1\nicon at 0,0\n#"), 365)
+  preview.app = app_of("screen 1\nicon at 0,0\n#", 365)
   expect preview.press("e").contains("525,600 so far")
 }
 
@@ -497,7 +495,7 @@ test "nothing is cut off in 80 by 24 or more" (
     pattern {"b".repeat(name_size)} every 1: -63,-63
     """
   size = (80 + spare_columns, 24 + spare_rows)
-  var preview = Preview { app: App.new(design.parse(text), 365), session: ui.Session.new(size) }
+  var preview = Preview { app: app_of(text, 365), session: ui.Session.new(size) }
   for key in ["", "e", down, down, down, down, down, "b", up, up, up, up, up, "?"] {
     expect not preview.press(key).contains("…")
   }
@@ -511,7 +509,7 @@ test "a rejection's picture says what room it lacks too" {
 // Returns the line that has this text, with single spaces between its words.
 fn line_with(shown: Str, text: Str) -> Text {
   line = shown.lines().first_where(line => line.contains(text)) else panic("no {text} in {shown}")
-  line.words().list().join(" ")
+  single_spaced(line)
 }
 
 // Returns the hottest pixels that are listed, each with its minutes.
@@ -662,22 +660,7 @@ test "a reload keeps the undimmed view, and the dimmed one is then the new desig
 test "a wrong brightness or dim changes nothing but the notice" {
   var preview = Preview.new(quarter_dot, days: 1)
   before = preview.press(each("e", "eb"))
-  icon = "icon at 3,3 brightness"
-  line = each(
-    "{icon} 0%\n#",
-    "{icon} 101%\n#",
-    "{icon} 50\n#",
-    "{icon} 12.5%\n#",
-    "dim to 0%",
-    "dim 50%",
-    "dim to 50% above 101%",
-    "dim to 50% above 10",
-    "dim to 50% above +10%",
-    "dim to 50% above 7.5%",
-    "dim to 50% above",
-    "dim to 50% during 12:00-22:00 above 10%",
-  )
-  save_design("{quarter_dot}\n{line}")
+  save_design("{quarter_dot}\n{each_wrong_dimming()}")
   expect preview.press("r").contains("my.face: line 4: expected")
   expect preview.press("\x1b") == before
 }
