@@ -1,13 +1,10 @@
 #!/usr/bin/env python3
 """Gives the built program, $PROGRAM, a design on standard input, and types on its terminal."""
-import fcntl
 import os
 import pty
-import select
 import signal
-import struct
-import termios
-import time
+
+from keyboard import Keyboard, set_size
 
 # This is examples/runner.face, without its comments.
 DESIGN = """screen 27
@@ -25,29 +22,20 @@ with open("runner.face", "w") as design:
 
 def run(command, steps, exit_code):
     """Runs a shell command on a terminal. Each step is some keys, and the texts that they bring."""
-    shell, keyboard = pty.fork()
+    shell, user_end = pty.fork()
     if shell == 0:
-        fcntl.ioctl(0, termios.TIOCSWINSZ, struct.pack("4H", 24, 80, 0, 0))
+        set_size(0, 80, 24)
         os.execvp("sh", ["sh", "-c", command.replace("wear", '"$PROGRAM"') + '; echo "exit $?."'])
 
     try:
-        output = b""
-        for keys, *expected in steps + [("", f"exit {exit_code}.")]:
-            if keys:
-                output = b""
-                os.write(keyboard, keys.encode())
-            deadline = time.monotonic() + 20
-            while not all(text.encode() in output for text in expected):
-                assert time.monotonic() < deadline, f"{command}: no {expected} in {output[-300:]}"
-                if select.select([keyboard], [], [], 0.1)[0]:
-                    try:
-                        output += os.read(keyboard, 65536)
-                    except OSError:
-                        raise AssertionError(f"{command}: ended with {output[-300:]}") from None
+        keyboard = Keyboard(user_end, command)
+        for keys, *expected in steps:
+            keyboard.press(keys, *expected)
+        keyboard.wait_for(f"exit {exit_code}.")
     finally:
         os.killpg(shell, signal.SIGKILL)
         os.waitpid(shell, 0)
-        os.close(keyboard)
+        os.close(user_end)
 
 
 PEAKS = ("peak  10,080 min", "peak   6,240 min")
