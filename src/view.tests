@@ -1,47 +1,15 @@
 import system { FakeDisk }
 import ./brightness { Level }
 import ./heat
-import ./helpers { app_of, each_wrong_dimming, render, single_spaced }
-import ./screen { Diameter, Point }
-import ./wear
+import ./helpers { app_of, each_wrong_dimming }
+import ./screen { Diameter }
+import ./view_tests/preview {
+  Preview, RunMinute, Scene, cells, clock_face, dot_face, down, escape, figures_in, hottest, left,
+  line_with, long_figures, night_example, peak_of, quarter_dot, right, runner_example, save_design,
+  up,
+}
 
 with Fs, Disk, FileInfo = FakeDisk.new()
-
-const clock_face = """
-  screen 29
-  digits HH:MM at 6,12
-  """
-
-// The view, on a terminal that the test types into.
-type Preview { app: App, session: ui.Session }
-
-fn Preview.new(text: Str, size: (Int, Int) = (80, 24), days: app.Days = 2) -> Preview {
-  var preview = Preview { app: app_of(text, days), session: ui.Session.new(size) }
-  _ = preview.frame()
-  preview
-}
-
-fn Preview.frame(edit self) -> tui.Frame { render(edit @session, edit @app, :whole) }
-
-// Returns the text on the terminal after these keys.
-fn Preview.press(edit self, keys: Str) -> Text {
-  @session.send_keys(keys)
-  @frame().text()
-}
-
-fn Preview.wait(edit self, time: Duration) -> Text {
-  for _ in 0..time.ms() / 50 {
-    @session.advance(50ms)
-    _ = @frame()
-  }
-
-  @frame().text()
-}
-
-const left = "\x1b[D"
-const up = "\x1b[A"
-const down = "\x1b[B"
-const right = "\x1b[C"
 
 test "the face plays at an hour a second, until it's paused" {
   var preview = Preview.new(clock_face)
@@ -71,12 +39,6 @@ test "the face shows the time" {
   expect shown.contains("▀▀█ ▀▀█ ▄ █▀▀ █▀█")
   expect shown.contains("█▀▀ ▀▀█ ▄ ▀▀█ ▀▀█")
 }
-
-const dot_face = """
-  screen 29
-  icon at 14,14
-    #
-  """
 
 // Returns the colors on the heat map of a 29-pixel screen, apart from those of unlit pixels.
 fn heat_colors(frame: tui.Frame) -> List<tui.Color> {
@@ -187,8 +149,6 @@ test "the chart shows even one crowded minute in red" {
   expect chart.filter(run => run.style.color == :red).map(run => run.text) == ["▃▃", "█"]
 }
 
-fn save_design(text: Str) { Fs.files["my.face"] = copy text.bytes }
-
 test "r reloads the design, and judges its patterns again" {
   var preview = Preview.new(dot_face)
   expect not preview.press("e").contains("rejected")
@@ -205,7 +165,7 @@ test "a broken or missing file changes nothing, and can be tried again" {
   expect preview.press("r").contains("my.face: no such file")
   save_design("screen 29\nicon at 3")
   expect preview.press("r").contains("my.face: line 2: expected X,Y")
-  expect preview.press("\x1b") == before
+  expect preview.press(escape) == before
 
   _ = preview.press("r")
   save_design("screen 29\nicon at 9,9\n#")
@@ -215,7 +175,7 @@ test "a broken or missing file changes nothing, and can be tried again" {
 test "? lists the keys until it's closed" {
   var preview = Preview.new(dot_face)
   expect preview.press("?").contains("jump to the start or the end of the run")
-  expect preview.press(each("?", "\x1b")).contains("? keys  q quit")
+  expect preview.press(each("?", escape)).contains("? keys  q quit")
   expect not preview.press("").contains("jump to")
 }
 
@@ -386,7 +346,7 @@ fn expect_model_agrees(steps: [Step]) {
         if action == :wait { preview.session.advance(1s) }
         is_refused = preview.press(keys_for(action)).contains("Not reloaded")
         expect is_refused == (action == :reload and model.on_disk is none)
-        if is_refused { _ = preview.press("\x1b") }
+        if is_refused { _ = preview.press(escape) }
         model.press(action)
       }
     }
@@ -444,8 +404,6 @@ test "at the end of the run, the chart's marker is at 24:00" {
   expect Preview.new(dot_face).press("e").contains("▁┃ 24:00")
 }
 
-type RunMinute = Int where 0 <= it <= 2880
-
 test "the chart's marker is at the time that the clock shows" (minute: RunMinute) {
   var preview = Preview.new("screen 1")
   preview.app.jump_to(minute)
@@ -471,8 +429,7 @@ test "patterns whose names begin alike can be told apart" {
 }
 
 test "a year of crowded minutes fits in 80 columns" {
-  var preview = Preview.new("screen 1")
-  preview.app = app_of("screen 1\nicon at 0,0\n#", 365)
+  var preview = Preview.new("screen 1\nicon at 0,0\n#", days: 365)
   expect preview.press("e").contains("525,600 so far")
 }
 
@@ -495,7 +452,7 @@ test "nothing is cut off in 80 by 24 or more" (
     pattern {"b".repeat(name_size)} every 1: -63,-63
     """
   size = (80 + spare_columns, 24 + spare_rows)
-  var preview = Preview { app: app_of(text, 365), session: ui.Session.new(size) }
+  var preview = Preview.new(text, size, 365)
   for key in ["", "e", down, down, down, down, down, "b", up, up, up, up, up, "?"] {
     expect not preview.press(key).contains("…")
   }
@@ -505,22 +462,6 @@ test "a rejection's picture says what room it lacks too" {
   shown = Preview.new("screen 29\nicon at 28,14\n#", (79, 24)).press(down)
   expect shown.contains("Rejected: sway") and shown.contains("need 1 more column.")
 }
-
-// Returns the line that has this text, with single spaces between its words.
-fn line_with(shown: Str, text: Str) -> Text {
-  line = shown.lines().first_where(line => line.contains(text)) else panic("no {text} in {shown}")
-  single_spaced(line)
-}
-
-// Returns the hottest pixels that are listed, each with its minutes.
-fn hottest(shown: Str) -> List<Text> {
-  shown.lines()[2..8].filter_map(line => {
-    [.., "██", pixel, minutes] = line.words().list() else return none
-    if pixel.has(',') { "{pixel} {minutes}" } else { none }
-  })
-}
-
-const quarter_dot = "screen 9\nicon at 4,4 brightness 25%\n#"
 
 test "a minute at 25% is a quarter of a minute's wear, and isn't called time lit" {
   shown = Preview.new(quarter_dot, days: 1).press("e")
@@ -602,12 +543,6 @@ test "the share that's lit, the worst minute and the crowded ones go by brightne
   expect preview.press(each("sw", "sn")).contains("Day 1 of 1, 03:00")
 }
 
-fn peak_of(shown: Str, name: Str) -> Text {
-  row = shown.lines().first_where(line => line.contains(" {name}  ") and line.contains("peak "))
-  (_, some(rest)) = (row else panic("{name} has no row")).cut_text("peak ") else panic("no peak")
-  rest.trim().cut(' ').0
-}
-
 test "b switches to plain lit minutes and back, at the same minute" {
   var preview = Preview.new(quarter_dot, days: 1)
   dimmed = preview.press("e")
@@ -662,7 +597,7 @@ test "a wrong brightness or dim changes nothing but the notice" {
   before = preview.press(each("e", "eb"))
   save_design("{quarter_dot}\n{each_wrong_dimming()}")
   expect preview.press("r").contains("my.face: line 4: expected")
-  expect preview.press("\x1b") == before
+  expect preview.press(escape) == before
 }
 
 test "the list of keys has b, and only the undimmed view says so, even behind a dialog" {
@@ -671,8 +606,6 @@ test "the list of keys has b, and only the undimmed view says so, even behind a 
   expect not Preview.new(dot_face).press(key).contains("undimmed")
   expect Preview.new(dot_face, (80, each(8, 24))).press("b{key}").contains("undimmed")
 }
-
-const night_example = embed "../examples/night.face"
 
 test "the dimmed example fits in 80 by 24, under every pattern and in both views" {
   var preview = Preview.new(night_example.utf8_lossy(), days: 7)
@@ -691,17 +624,6 @@ const eight_or_nine = """
   icon at 4,6 during 06:00-18:00
     #
   """
-
-fn Preview.lit_at(edit self, minute: Int) -> Text {
-  @app.jump_to(minute)
-  line_with(@press(""), "Worst").words().list()[1]
-}
-
-// Returns a pixel's whole minutes under the watched pattern, even if it's too cool to be listed.
-fn Preview.wear_at(self, x: Int, y: Int) -> Int {
-  :running(run) = @app.trial() else panic("the pattern is rejected")
-  wear.whole_minutes(run.amount_at(Point { x, y }))
-}
 
 test "a dim with `above` applies over its share but not at it, and not in the undimmed view" {
   var preview = Preview.new("{eight_or_nine}\ndim to 50% above 10%", days: 1)
@@ -785,7 +707,7 @@ test "the rows of an icon that's commented out are refused, unless they're comme
   save_design(second_icon(comment))
   shown = preview.press("r")
   expect shown.contains("my.face: line 6: ") and shown.contains("commented out")
-  expect preview.press("\x1b") == before
+  expect preview.press(escape) == before
 }
 
 test "no other comment ends an icon, and nor does one before its first row" {
@@ -802,37 +724,6 @@ test "no other comment ends an icon, and nor does one before its first row" {
   expect hottest(preview.press("e"))
     == ["3,4", "4,4", "5,4", "6,4", "3,5", "4,5"].map(pixel => "{pixel} 1,440")
   expect preview.app.trial() is :running(run) and run.hottest().size == 6
-}
-
-const runner_example = embed "../examples/runner.face"
-
-fn Preview.resize(edit self, size: (Int, Int)) -> Text {
-  @session.resize(size)
-  @press("")
-}
-
-// Returns each number, time and place on the screen, with its first column and its row.
-fn figures_in(shown: Str) -> List<(Text, Int, Int)> {
-  var found = List<(Text, Int, Int)>()
-  for row, line in shown.lines() {
-    var figure = ""
-    for column, glyph in "{line} ".char_list() {
-      if glyph is '0'..='9' | ',' | '.' | ':' | '%' | '-' | '<' {
-        figure.push_char(glyph)
-        continue
-      }
-
-      if figure.bytes.any(byte => byte.is_digit()) {
-        found.push(
-          (figure.trim_suffix(",").trim_suffix(".").trim_suffix(":"), column - figure.size, row)
-        )
-      }
-
-      figure.clear()
-    }
-  }
-
-  found
 }
 
 test "the last row that fits of the hottest pixels or the legend is whole" {
@@ -861,49 +752,16 @@ test "the edge of a dialog doesn't leave part of a figure" {
   expect not shown.contains("│0,080") and not shown.contains("Lit 1│")
 }
 
-// This is small enough to be pictured in a narrow terminal, and has long figures everywhere.
-const long_figures = """
-  screen 7
-  limit 10%
-  icon at 2,3 brightness 77% during 10:47-23:59
-    ###
-    #.#
-  pattern back every 7: -1,-1
-  pattern far every 1: -63,-63
-  pattern near every 1: 0,0 -3,1
-  """
-
-// Each has its own texts: the pictures or a request for room, and the wear or a rejection.
-table Scene        | is_small: Bool | keys: Str {
-  pictured         | true           | "ew\x1b[B\x1b[B\x1b[B\x1b[B"
-  rejected         | true           | "e\x1b[F\x1b[A"
-  scrolled_back    | true           | "eb\x1b[F\x1b[A\x1b[A\x1b[A"
-  cramped          | false          | "ew"
-  cramped_rejected | false          | "eb\x1b[F"
-}
-
-fn Scene.preview(self) -> Preview {
-  text = if @is_small { long_figures } else { runner_example.utf8_lossy() }
-  var preview = Preview.new(text, days: 365)
-  _ = preview.press(@keys)
-  preview
-}
-
 type SmallColumns = Int where 40 <= it <= 100
 type SmallRows = Int where 10 <= it <= 25
 
-// Returns the figures of a terminal that has room for everything.
-fn Preview.all_figures(edit self) -> Set<Text> {
-  Set.of(figures_in(@resize((200, 40))).map(found => found.0))
-}
-
-fn Preview.expect_whole_figures(edit self, whole: Set<Text>, columns: Int, rows: Int) {
-  shown = @resize((columns, rows))
+fn expect_whole_figures(edit preview: Preview, whole: Set<Text>, columns: Int, rows: Int) {
+  shown = preview.resize((columns, rows))
   lines = cells(shown, columns)
 
   // A request for room has two figures of its own.
-  diameter = @app.design.face.screen.diameter
-  pane_rows = rows - 4 - min(@app.comparison.trials.size, 5)
+  diameter = preview.app.design.face.screen.diameter
+  pane_rows = rows - 4 - min(preview.app.comparison.trials.size, 5)
   lacking = ["{2 * diameter + 22 - columns}", "{diameter.ceil_div(2) + 1 - pane_rows}"]
   for (figure, column, row) in figures_in(shown) {
     expect whole.has(figure) or (1 <= row <= pane_rows and lacking.has(figure))
@@ -916,7 +774,7 @@ test "in 40 by 10 or more, every figure is one that a large terminal shows" {
   whole = preview.all_figures()
   for columns in 40..=80 {
     for rows in [10, 11, 12, 13, 14, 15, 16, 24] {
-      preview.expect_whole_figures(whole, columns, rows)
+      expect_whole_figures(edit preview, whole, columns, rows)
     }
   }
 }
@@ -930,7 +788,8 @@ test "figures are whole at any minute, under any pattern" (
   var preview = Preview.new(long_figures)
   preview.app.jump_to(minute)
   _ = preview.press(down.repeat(presses % 7))
-  preview.expect_whole_figures(preview.all_figures(), columns, rows)
+  whole = preview.all_figures()
+  expect_whole_figures(edit preview, whole, columns, rows)
 }
 
 // Returns what's listed beside the pictures, in the rows that they have.
@@ -949,10 +808,6 @@ test "every row of the hottest pixels and the legend that has room is shown whol
       expect sidebar_of(preview.resize((columns, rows))) == whole[..rows - 9]
     }
   }
-}
-
-fn cells(shown: Str, columns: Size) -> List<List<Char>> {
-  shown.lines().map(line => line.pad_end(columns).char_list())
 }
 
 fn expect_only_covered(before: Str, shown: Str, columns: Size) {
@@ -982,7 +837,7 @@ test "a dialog hides each figure whole or not at all, and changes nothing else b
   for columns in 40..=92 {
     before = preview.resize((columns, rows))
     expect_only_covered(before, preview.press(key), columns)
-    expect preview.press("\x1b") == before
+    expect preview.press(escape) == before
   }
 }
 
