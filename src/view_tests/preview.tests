@@ -150,6 +150,17 @@ pub const long_figures = """
   pattern near every 1: 0,0 -3,1
   """
 
+// Returns the same design with no `brightness` and no `dim`.
+pub fn without_dimming(text: Str) -> Text {
+  text.lines()
+    .filter(line => not line.starts_with("dim "))
+    .map(line => {
+      (before, some(after)) = line.cut_text(" brightness ") else return "{line}"
+      "{before}{after.cut('%').1 else panic("a brightness ends in %")}"
+    })
+    .join("\n")
+}
+
 // Each has its own texts: the pictures or a request for room, and the wear or a rejection.
 pub table Scene    | is_small: Bool | keys: Str {
   pictured         | true           | "ew{down}{down}{down}{down}"
