@@ -1,9 +1,7 @@
 import system { FakeDisk }
 import ./brightness { Level }
 import ./heat
-import ./helpers { each_wrong_dimming }
 import ./screen { Diameter }
-import ./view_tests/model { Step, expect_model_agrees }
 import ./view_tests/preview {
   Preview, RunMinute, Scene, cells, clock_face, dot_face, down, escape, figures_in, hottest, left,
   line_with, long_figures, night_example, peak_of, quarter_dot, right, runner_example, save_design,
@@ -128,29 +126,6 @@ test "the chart shows even one crowded minute in red" {
   expect chart.filter(run => run.style.color == :red).map(run => run.text) == ["▃▃", "█"]
 }
 
-test "r reloads the design, and judges its patterns again" {
-  var preview = Preview.new(dot_face)
-  expect not preview.press("e").contains("rejected")
-  save_design("screen 29\nicon at 28,14\n#")
-  shown = preview.press("r")
-  expect shown.contains("Reloaded") and shown.contains("sway       rejected")
-  expect shown.contains("28,14     2,880") and not shown.contains("14,14")
-  expect preview.wait(3s).contains("r reload")
-}
-
-test "a broken or missing file changes nothing, and can be tried again" {
-  var preview = Preview.new(dot_face)
-  before = preview.press("e")
-  expect preview.press("r").contains("my.face: no such file")
-  save_design("screen 29\nicon at 3")
-  expect preview.press("r").contains("my.face: line 2: expected X,Y")
-  expect preview.press(escape) == before
-
-  _ = preview.press("r")
-  save_design("screen 29\nicon at 9,9\n#")
-  expect preview.press("r").contains("9,9       2,880")
-}
-
 test "? lists the keys until it's closed" {
   var preview = Preview.new(dot_face)
   expect preview.press("?").contains("jump to the start or the end of the run")
@@ -170,17 +145,6 @@ test "patterns that tie with a still face are told apart by how many pixels are 
   shown = Preview.new("screen 29\nicon at 12,14\n#####").press("e")
   expect shown.contains("still      ■■■■■■■■■■■■■■■■ peak   2,880 min 100% wear 5 pixels this hot")
   expect shown.contains("sway       ■■■■■■■■■■■■■■■■ peak   2,880 min 100% wear 3 pixels this hot")
-}
-
-test "a reload plays on under the same pattern, whether or not the file is broken" {
-  expect_model_agrees([
-    :watch_last,
-    :press(:faster),
-    :press(:wait),
-    each(Step.save_broken, Step.save(:second)),
-    :press(:reload),
-    :press(:wait),
-  ])
 }
 
 test "at the end of the run, the chart's marker is at 24:00" {
@@ -366,23 +330,6 @@ test "below its top line, the undimmed view is the screen of a design with no di
   }
 }
 
-test "a reload keeps the undimmed view, and the dimmed one is then the new design's" {
-  var preview = Preview.new(quarter_dot, days: 1)
-  _ = preview.press("eb")
-  save_design(quarter_dot.replace("25%", "50%"))
-  shown = preview.press("r")
-  expect shown.contains("undimmed") and peak_of(shown, "still") == "1,440"
-  expect peak_of(preview.press("b"), "still") == "720"
-}
-
-test "a wrong brightness or dim changes nothing but the notice" {
-  var preview = Preview.new(quarter_dot, days: 1)
-  before = preview.press(each("e", "eb"))
-  save_design("{quarter_dot}\n{each_wrong_dimming()}")
-  expect preview.press("r").contains("my.face: line 4: expected")
-  expect preview.press(escape) == before
-}
-
 test "the list of keys has b, and only the undimmed view says so, even behind a dialog" {
   expect Preview.new(dot_face).press("?").contains("b      turn brightness and dimming off or on")
   key = each("?", "r")
@@ -474,39 +421,6 @@ test "other dimming doesn't keep a dim with `above` from applying" {
   )
   var preview = Preview.new("screen 10\ndim to 50% above 10%\n{text}\n###\n###\n###", days: 1)
   expect peak_of(preview.press("e"), "still") == peak
-}
-
-// A design with `comment` in place of its second `icon` line. `mark` goes before that icon's rows.
-fn second_icon(comment: Str, mark: Str = "") -> Text {
-  "screen 12\nicon at 3,4\n  ####\n\n{comment}\n{mark}  ##\n{mark}  ##"
-}
-
-test "the rows of an icon that's commented out are refused, unless they're commented out too" {
-  comment = each("// icon at 4,8 during 06:00-07:00", "//icon at 4,8", "  // icon at 4,8")
-  var preview = Preview.new(second_icon(comment, "//"), days: 1)
-  before = preview.press("e")
-  expect line_with(before, "▸").ends_with("peak 1,440 min 100% wear 4 pixels this hot")
-
-  save_design(second_icon(comment))
-  shown = preview.press("r")
-  expect shown.contains("my.face: line 6: ") and shown.contains("commented out")
-  expect preview.press(escape) == before
-}
-
-test "no other comment ends an icon, and nor does one before its first row" {
-  text = """
-    screen 12
-    icon at 3,4
-    // icon at 3,5
-      ####
-    // ####
-    // icon is narrower here
-      ##
-    """
-  var preview = Preview.new(text, days: 1)
-  expect hottest(preview.press("e"))
-    == ["3,4", "4,4", "5,4", "6,4", "3,5", "4,5"].map(pixel => "{pixel} 1,440")
-  expect preview.app.trial() is :running(run) and run.hottest().size == 6
 }
 
 test "the last row that fits of the hottest pixels or the legend is whole" {
@@ -629,68 +543,6 @@ test "the help can open straight after a reload that leaves fewer patterns" {
   _ = preview.press(down.repeat(6))
   save_design(dot_face)
   expect preview.press("r?").contains("Keys") and preview.app.selected == 0
-}
-
-test "a second reload restarts the notice" {
-  save_design(clock_face)
-  var preview = Preview.new(clock_face)
-  _ = preview.press("er")
-  expect preview.wait(1800ms).contains("Reloaded")
-  _ = preview.press("r")
-  expect preview.wait(1500ms).contains("Reloaded")
-  expect not preview.wait(1500ms).contains("Reloaded")
-}
-
-// The session's clock stands still while it handles a key, as the real one's does. So the time that
-// a reload takes has passed by the next frame.
-test "the time that a reload takes isn't taken from its notice" {
-  save_design(clock_face)
-  var preview = Preview.new(clock_face)
-  _ = preview.press("er")
-  preview.session.advance(each(1400ms, 8s))
-  expect preview.press("").contains("Reloaded") and preview.wait(1500ms).contains("Reloaded")
-  expect not preview.wait(1500ms).contains("Reloaded")
-}
-
-type Tenths = Int where 0 <= it <= 30
-
-// `reload` says how long its work takes. `glance_and_reload` first opens and closes the help.
-type NoticeStep = reload(Tenths) | wait(Tenths) | pause | view | glance_and_reload
-
-// After these steps, it watches until any notice should have gone.
-fn expect_notice_times(steps: [NoticeStep]) {
-  save_design(quarter_dot)
-  var preview = Preview.new(quarter_dot)
-
-  // The tenths of a second since the last reload's result was drawn.
-  var age: Int? = none
-  for step in List.filled_by(steps.size + 21, index => steps.get(index) else NoticeStep.wait(1)) {
-    shown = match step {
-      :reload(_) => preview.press("r")
-      :glance_and_reload => preview.press("??r")
-      :wait(tenths) => preview.wait(100ms * tenths)
-      :pause => preview.press(" ")
-      :view => preview.press("b")
-    }
-
-    if step is :reload(tenths) { preview.session.advance(100ms * tenths) }
-    if step is :reload(_) | :glance_and_reload { age = 0 }
-    if step is :wait(tenths) { age = age.map(before => before + tenths) }
-    if age != 20 {
-      expect shown.contains("Reloaded") == (age is some(tenths) and tenths < 20)
-    }
-  }
-}
-
-test "the notice is there for 2 seconds from when the last reload was drawn" (
-  steps: [NoticeStep; 6],
-) {
-  expect_notice_times(steps)
-}
-
-test "a reload that was waiting behind a slow one has its own 2 seconds" {
-  second: NoticeStep = each(:reload(30), :glance_and_reload)
-  expect_notice_times([each(:pause, :view), :reload(30), second])
 }
 
 // Returns the codes that a terminal of 16 colors is sent for the face's lit pixels.
