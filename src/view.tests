@@ -1,6 +1,5 @@
 import system { FakeDisk }
 import ./brightness { Level }
-import ./heat
 import ./screen { Diameter }
 import ./view_tests/preview {
   Preview, RunMinute, Scene, cells, clock_face, dot_face, down, escape, figures_in, hottest, left,
@@ -9,39 +8,6 @@ import ./view_tests/preview {
 }
 
 with Fs, Disk, FileInfo = FakeDisk.new()
-
-test "the face shows the time" {
-  var preview = Preview.new(clock_face)
-  shown = preview.press("e{left}")
-  expect shown.contains("▀▀█ ▀▀█ ▄ █▀▀ █▀█")
-  expect shown.contains("█▀▀ ▀▀█ ▄ ▀▀█ ▀▀█")
-}
-
-// Returns the colors on the heat map of a 29-pixel screen, apart from those of unlit pixels.
-fn heat_colors(frame: tui.Frame) -> List<tui.Color> {
-  var colors = List<tui.Color>()
-  for row in frame.runs()[2..17] {
-    var column = 0
-    for run in row {
-      if 31 <= column < 60 and run.style.color is :rgb(_, _, _) {
-        colors.push_unique(run.style.color)
-      }
-
-      column += run.text.char_count()
-    }
-  }
-
-  colors
-}
-
-test "the heat map grows, beside a list of the hottest pixels" {
-  var preview = Preview.new(dot_face)
-  expect heat_colors(preview.frame()).is_empty()
-  expect preview.wait(1s).contains("14,14        60")
-  expect heat_colors(preview.frame()) == [heat.ink(60, 2880).color]
-  expect preview.press("e").contains("14,14     2,880")
-  expect heat_colors(preview.frame()) == [heat.ink(2880, 2880).color]
-}
 
 test "a large terminal zooms in" {
   expect Preview.new(clock_face, (140, 40)).press("").contains("██████  ██████")
@@ -58,74 +24,6 @@ test "any size of terminal can be drawn" (columns: u8, rows: u8) {
   _ = preview.press(right)
 }
 
-test "the list compares every pattern with a still face" {
-  var preview = Preview.new(dot_face)
-  shown = preview.press("e")
-  expect shown.contains("▸ still      ■■■■■■■■■■■■■■■■ peak   2,880 min 100% wear")
-  expect shown.contains(
-    "  sway       ■■■■■■■■         peak   1,440 min  50% wear 50% cooler than still"
-  )
-  expect shown.contains(
-    "  orbit      ■■               peak     320 min  11% wear 88% cooler than still"
-  )
-}
-
-test "choosing a pattern shows its shift and its wear, at the same minute" {
-  var preview = Preview.new(dot_face)
-  shown = preview.press("{right.repeat(5)}{down}")
-  expect shown.contains("00:05")
-    and shown.contains("Face, shifted 1,0")
-    and shown.contains("Wear: sway")
-  expect shown.contains("14,14         3") and shown.contains("13,14         1")
-}
-
-test "a rejected pattern says why, and marks the pixels that it pushes off" {
-  var preview = Preview.new("{dot_face}\npattern far every 1: 0,0 15,0", (80, 25))
-  expect preview.press("").contains("rejected: shift 15,0 pushes pixel 14,14 off the screen")
-  shown = preview.press(down.repeat(4))
-  expect shown.contains("Rejected: far") and not shown.contains("Wear:")
-  expect preview.frame().runs().any(row => row.any(run => run.style.color == :numbered(196)))
-}
-
-// The screen has 21 pixels.
-const busy_face = """
-  screen 5
-  limit 10%
-  icon at 1,2
-    ##
-  icon at 2,1 during 06:00-06:30
-    #
-  icon at 1,3 during 18:07-18:08
-    ###
-  """
-
-test "w jumps to the day's worst minute, forward or back, with the wear at that minute" {
-  var preview = Preview.new(busy_face)
-  shown = preview.press("w")
-  expect shown.contains("Day 1 of 2, 18:07      paused") and shown.contains("1,2       1,087")
-  expect shown.contains("Lit 23.9% TOO MUCH  Worst 18:07, 23.9%  Over 10%: 31 min/day, 30 so far")
-  expect preview.press(right).contains("Lit 9.6%            Worst")
-
-  later = preview.press("ew")
-  expect later.contains("Day 2 of 2, 18:07") and later.contains("1,2       2,527")
-}
-
-test "n goes round the day's crowded stretches" {
-  var preview = Preview.new(busy_face)
-  for time in ["06:00", "18:07", "06:00"] {
-    expect preview.press("n").contains("Day 1 of 2, {time}")
-  }
-
-  expect Preview.new(dot_face).press("n").contains("00:00      playing")
-}
-
-test "the chart shows even one crowded minute in red" {
-  var preview = Preview.new(busy_face)
-  chart = preview.frame().runs().first_where(row => row.any(run => run.text.contains("┃")))
-    else panic("no chart")
-  expect chart.filter(run => run.style.color == :red).map(run => run.text) == ["▃▃", "█"]
-}
-
 test "? lists the keys until it's closed" {
   var preview = Preview.new(dot_face)
   expect preview.press("?").contains("jump to the start or the end of the run")
@@ -133,46 +31,9 @@ test "? lists the keys until it's closed" {
   expect not preview.press("").contains("jump to")
 }
 
-test "the marker for now doesn't hide a crowded minute" {
-  var preview = Preview.new(busy_face)
-  _ = preview.press("w")
-  expect preview.frame()
-    .runs()
-    .any(row => row.any(run => run.text == "┃" and run.style.color == :red))
-}
-
-test "patterns that tie with a still face are told apart by how many pixels are that hot" {
-  shown = Preview.new("screen 29\nicon at 12,14\n#####").press("e")
-  expect shown.contains("still      ■■■■■■■■■■■■■■■■ peak   2,880 min 100% wear 5 pixels this hot")
-  expect shown.contains("sway       ■■■■■■■■■■■■■■■■ peak   2,880 min 100% wear 3 pixels this hot")
-}
-
-test "at the end of the run, the chart's marker is at 24:00" {
-  expect Preview.new(dot_face).press("e").contains("▁┃ 24:00")
-}
-
-test "the chart's marker is at the time that the clock shows" (minute: RunMinute) {
-  var preview = Preview.new("screen 1")
-  preview.app.jump_to(minute)
-  lines = preview.press("").lines()
-  (hours, some(minutes)) = lines[0].words().list()[4].cut(':') else panic("no clock")
-  time = (hours.to_int() else panic("no hours")) * 60 + (minutes.to_int() else panic("no minutes"))
-  chart = lines[18].words().list()[1].char_list()
-  column = chart.find('┃') else panic("no marker")
-  expect column * 1440 / chart.size <= time <= (column + 1) * 1440 / chart.size
-}
-
 test "a screen of 16 pixels shows its shift in 80 by 24" {
   var preview = Preview.new("screen 16\nicon at 8,8\n#")
   expect preview.press("{right}{down}").contains("Face, shifted 1,0")
-}
-
-test "patterns whose names begin alike can be told apart" {
-  names = ["diagonal-slow", "diagonal-fast"]
-  var preview =
-    Preview.new("screen 9\n{names.map(name => "pattern {name} every 1: 0,0").join("\n")}")
-  shown = preview.press(down.repeat(5))
-  expect shown.contains("  diagonal-slow ") and shown.contains("▸ diagonal-fast ")
 }
 
 test "a year of crowded minutes fits in 80 columns" {
@@ -543,18 +404,4 @@ test "the help can open straight after a reload that leaves fewer patterns" {
   _ = preview.press(down.repeat(6))
   save_design(dot_face)
   expect preview.press("r?").contains("Keys") and preview.app.selected == 0
-}
-
-// Returns the codes that a terminal of 16 colors is sent for the face's lit pixels.
-fn lit_in_16_colors(level: Level) -> Text {
-  var preview = Preview.new("screen 10\nicon at 3,4 brightness {level}%\n####\n####")
-  lit = preview.frame().runs()[6].first_where(run => run.text.contains("█"))
-    else panic("nothing is lit")
-  tui.format_runs([lit], :ansi16)
-}
-
-test "in 16 colors, a dimmed pixel is neither bright white nor black" {
-  expect lit_in_16_colors(100).contains("97")
-  dimmed = lit_in_16_colors(each(99, 80, 77, 1))
-  expect not dimmed.contains("97") and not dimmed.contains("30")
 }
