@@ -145,6 +145,21 @@ expect mistake_in("icon at 4,4\n#\nscreen 9\n#").starts_with("line 4: a row of p
 expect mistake_in("screen 9\ndigits {"8".repeat(100_000)} at 0,0 scale 64")
   == "line 2: the digits are wider than any screen"
 
+test "a limit is a whole number, and midnight isn't 24:00" {
+  (line, message) = each(
+    ("limit 7.5%", "expected a whole percentage from 0 to 100"),
+    ("dim to 50% during 22:00-24:00", "expected an hour from 0 to 23"),
+  )
+  expect mistake_in("screen 9\nicon at 4,4\n#\n{line}") == "line 4: {message}"
+}
+
+test "an icon with no rows is reported only after any wrong line or missing screen" {
+  expect mistake_in("icon at 4,4\nscreen 9\nclock").starts_with("line 3: expected screen")
+  expect mistake_in("icon at 4,4\nlimit 5%").starts_with("the design needs a line")
+  expect mistake_in("icon at 4,4\nscreen 9\nicon at 3,3")
+    .starts_with("line 1: the icon has no rows")
+}
+
 test "an icon that's shaped with spaces is refused" {
   expect mistake_in("screen 9\nicon at 3,3\n   #\n  ###\n   #")
     == "line 4: an icon's rows have to line up, so write . for an unlit pixel"

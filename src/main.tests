@@ -56,6 +56,12 @@ test "a design that's missing or wrong is reported before the terminal is touche
   ]
 }
 
+test "a design that isn't UTF-8 is refused, even if that's only in a comment" {
+  run_as_written()
+  Fs.files["my.face"] = concat(["screen 9\n// ", [0xFF]])
+  expect main() == 1 and Log.lines == ["wear: my.face: it isn't UTF-8 text"]
+}
+
 test "a wrong brightness or dim is reported with its line" {
   run_as_written()
   Fs.files["my.face"] = copy "screen 9\n{each_wrong_dimming()}".bytes

@@ -49,4 +49,5 @@ run("cat runner.face | wear /dev/fd/0", PLAYS, 0)
 run("(head -n 2 runner.face; sleep 1; tail -n +3 runner.face) | wear /dev/stdin", PLAYS, 0)
 run("yes | wear runner.face", [("", "can't use the terminal")], 1)
 run("echo screen 99 | wear /dev/stdin", [("", "line 1: ")], 1)
+run(r"printf 'screen 9\n// \377' | wear /dev/stdin", [("", "/dev/stdin: it isn't UTF-8 text")], 1)
 run("cat runner.face | wear -", [("", "isn't accepted")], 2)

@@ -1,5 +1,5 @@
 // The share that's lit, the jumps to where it's high, and the chart.
-import ./preview { Preview, RunMinute, dot_face, right }
+import ./preview { Preview, RunMinute, dot_face, plain_dot, right }
 
 // The screen has 21 pixels.
 const two_stretches = """
@@ -31,6 +31,15 @@ test "n goes round the day's crowded stretches" {
   }
 
   expect Preview.new(dot_face).press("n").contains("00:00      playing")
+}
+
+test "a limit may have a sign, and any percentage may have leading zeros" {
+  (line, figure) = each(
+    ("limit +20%", "Over 20%"),
+    ("limit 020%", "Over 20%"),
+    ("dim to 020% above 00%", "Lit 0.3%"),
+  )
+  expect Preview.new("{plain_dot}\n{line}").press("").contains(figure)
 }
 
 test "the chart shows even one crowded minute in red" {

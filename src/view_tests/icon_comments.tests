@@ -36,3 +36,10 @@ test "no other comment ends an icon, and nor does one before its first row" {
     == ["3,4", "4,4", "5,4", "6,4", "3,5", "4,5"].map(pixel => "{pixel} 1,440")
   expect preview.app.trial() is :running(run) and run.hottest().size == 6
 }
+
+test "a comment with more slashes before `icon at` doesn't end an icon" {
+  text = "screen 12\nicon at 3,4\n####\n{each("///", "// //")} icon at 4,8\n##"
+  shown = Preview.new(text, days: 1).press("e")
+  expect line_with(shown, "▸").ends_with("peak 1,440 min 100% wear 6 pixels this hot")
+  expect hottest(shown)[4..] == ["3,5 1,440", "4,5 1,440"]
+}

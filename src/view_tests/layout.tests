@@ -1,7 +1,9 @@
 // What fits in terminals of different sizes.
 import ../brightness { Level }
 import ../screen { Diameter }
-import ./preview { Preview, clock_face, dot_face, down, night_example, right, up }
+import ./preview {
+  Preview, clock_face, dot_face, down, line_with, night_example, peak_of, pilot_example, right, up,
+}
 
 test "any size of terminal can be drawn" (columns: u8, rows: u8) {
   var preview = Preview.new(dot_face, (columns, rows))
@@ -31,6 +33,27 @@ test "a screen of 16 pixels shows its shift in 80 by 24" {
 test "a year of crowded minutes fits in 80 columns" {
   var preview = Preview.new("screen 1\nicon at 0,0\n#", days: 365)
   expect preview.press("e").contains("525,600 so far")
+}
+
+test "a pattern that's 1000% hotter loses the end of its remark in 80 columns, but not in 81" {
+  icons = List.filled_by(11, hour => "icon at {9 + hour},14 during {hour}:00-{hour + 1}:00\n#")
+  chase = "pattern chase every 60: 5,0 4,0 3,0 2,0 1,0 0,0 -1,0 -2,0 -3,0 -4,0 -5,0"
+  var preview = Preview.new("screen 30\n{icons.join("\n")}\n{chase}", days: 1)
+  shown = preview.press("e")
+  expect line_with(shown, "▸ still").ends_with("peak 60 min 4% wear 11 pixels this hot")
+  expect line_with(shown, "chase").ends_with("peak 660 min 45% wear 1000% hotter than sti…")
+  expect line_with(preview.resize((81, 24)), "chase").ends_with("1000% hotter than still")
+}
+
+test "the analog example needs exactly 104 by 31" {
+  var preview = Preview.new(pilot_example.utf8_lossy(), (104, 31), days: 30)
+  shown = preview.press("e")
+  expect ["still", "sway", "orbit", "wander", "hourly"].map(name => peak_of(shown, name))
+    == ["43,200", "43,200", "38,640", "24,996", "34,704"]
+  expect shown.contains("Worst 07:00, 7.5%  Over 7%: 57 min/day, 1,710 so far")
+  expect shown.contains("Face, shifted")
+  expect preview.resize((103, 31)).contains("need 1 more column.")
+  expect preview.resize((104, 30)).contains("need 1 more row.")
 }
 
 test "the dimmed example fits in 80 by 24, under every pattern and in both views" {

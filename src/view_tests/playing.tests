@@ -1,6 +1,6 @@
 // The keys that play, pause, step and quit.
 import system { FakeDisk }
-import ./preview { Preview, clock_face, dot_face, left, right }
+import ./preview { Preview, clock_face, dot_face, left, plain_dot, right }
 
 with Fs, Disk, FileInfo = FakeDisk.new()
 
@@ -17,6 +17,12 @@ test "+ and - change the speed" {
   expect preview.wait(1s).contains("Day 2 of 2, 00:00")
   expect preview.press("---").contains("playing, 10 min/s")
   expect preview.wait(1s).contains("Day 2 of 2, 00:10")
+}
+
+test "= does what + does" {
+  var preview = Preview.new(plain_dot)
+  expect preview.press("s=").contains("paused, 6 hours/s")
+  expect preview.press("==").contains("paused, 1 day/s")
 }
 
 test "keys step by a minute, and go to the start and the end" {

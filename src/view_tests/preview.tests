@@ -133,9 +133,11 @@ pub const dot_face = """
     #
   """
 
+pub const plain_dot = "screen 9\nicon at 4,4\n#"
 pub const quarter_dot = "screen 9\nicon at 4,4 brightness 25%\n#"
 
 pub const night_example = embed "../../examples/night.face"
+pub const pilot_example = embed "../../examples/pilot.face"
 pub const runner_example = embed "../../examples/runner.face"
 
 // This is small enough to be pictured in a narrow terminal, and has long figures everywhere.

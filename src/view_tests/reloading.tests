@@ -1,8 +1,11 @@
 // Reloading the design, and the notice that says how that went.
+import io
 import system { FakeDisk }
 import ../helpers { each_wrong_dimming }
 import ./model { Step, expect_model_agrees }
-import ./preview { Preview, clock_face, dot_face, escape, peak_of, quarter_dot, save_design }
+import ./preview {
+  Preview, clock_face, dot_face, escape, peak_of, plain_dot, quarter_dot, save_design,
+}
 
 with Fs, Disk, FileInfo = FakeDisk.new()
 
@@ -55,6 +58,29 @@ test "a wrong brightness or dim changes nothing but the notice" {
   save_design("{quarter_dot}\n{each_wrong_dimming()}")
   expect preview.press("r").contains("my.face: line 4: expected")
   expect preview.press(escape) == before
+}
+
+test "a folder in the file's place changes nothing but the notice" {
+  var preview = Preview.new(plain_dot)
+  before = preview.press("e")
+  io.make_folders("my.face")
+  expect preview.press("r").contains("my.face: only a plain file can be reloaded")
+  expect preview.press(escape) == before
+}
+
+test "a file that isn't UTF-8 isn't reloaded" {
+  Fs.files["my.face"] = concat(["screen 9\n// ", [0xFF]])
+  expect Preview.new(plain_dot).press("r").contains("my.face: it isn't UTF-8 text")
+}
+
+test "the notice doesn't come back after the help has replaced it" {
+  save_design(plain_dot)
+  var preview = Preview.new(plain_dot)
+  expect preview.press("sr").contains("Reloaded")
+  _ = preview.press("?")
+  shown = preview.press("?")
+  expect shown.lines()[23].starts_with("space pause") and not shown.contains("Reloaded")
+  for _ in 0..30 { expect preview.wait(100ms) == shown }
 }
 
 test "a second reload restarts the notice" {
