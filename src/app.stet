@@ -171,16 +171,7 @@ pub fn App.switch_view(edit self) {
   claim @elapsed() == (old self).elapsed() and @days == old @days
   claim @speed == old @speed and @is_paused == old @is_paused and @selected == old @selected
 
-  var fresh = App.new(@design, @days, not @is_undimmed)
-  fresh.comparison.seek(@elapsed())
-  self = App {
-    ..fresh,
-    selected: @selected,
-    speed: @speed,
-    is_paused: @is_paused,
-    notice: @notice,
-    reloads: @reloads,
-  }
+  @recount(@design, not @is_undimmed)
 }
 
 // Pauses at this minute of the run. There's nothing before the start or after the end to go to.
@@ -254,14 +245,32 @@ pub fn App.reload(edit self, design: Design) {
   claim @is_reload_of(old self, design)
 
   watched = design.patterns.find_where(pattern => pattern.name == @trial().pattern().name)
-  var fresh = App.new(design, @days, @is_undimmed)
+  @recount(design, @is_undimmed)
+  @selected = watched else 0
+  @notice = :reloaded(is_drawn: false)
+  @reloads += 1
+}
+
+// Runs this design, in this view, from the start to the current minute.
+fn App.recount(edit self, design: Design, is_undimmed: Bool) {
+  claim @shows(design) and @elapsed() == (old self).elapsed()
+
+  // Every other field is kept, including any that's added later.
+  claim identical(self, App {
+    ..old self,
+    design,
+    is_undimmed,
+    comparison: @comparison,
+    crowding: @crowding,
+  })
+
+  var fresh = App.new(design, @days, is_undimmed)
   fresh.comparison.seek(@elapsed())
   self = App {
-    ..fresh,
-    selected: watched else 0,
-    speed: @speed,
-    is_paused: @is_paused,
-    notice: :reloaded(is_drawn: false),
-    reloads: @reloads + 1,
+    ..self,
+    design: fresh.design,
+    is_undimmed,
+    comparison: fresh.comparison,
+    crowding: fresh.crowding,
   }
 }
