@@ -4,6 +4,7 @@ import ./clock { TimeOfDay, minutes_per_day }
 import ./comparison { Comparison, Trial }
 import ./crowding { Crowding }
 import ./design { Design }
+import ./notice { Notice, just_reloaded }
 
 // A speed only says how many whole minutes each beat of the timer runs.
 pub table Speed | beat: Duration | minutes: Size | title: Str {
@@ -16,9 +17,6 @@ pub table Speed | beat: Duration | minutes: Size | title: Str {
 
 pub type Days = Int where 1 <= it <= 365
 
-// What the user is being told.
-pub type Notice = help | reloaded(is_drawn: Bool) | not_reloaded(Text)
-
 pub type App {
   // This is as it was loaded, whichever view is on.
   pub readonly design: Design,
@@ -30,8 +28,6 @@ pub type App {
   pub readonly speed: Speed = :medium,
   pub readonly is_paused: Bool = false,
   pub notice: Notice? = none,
-  // This tells one reload's notice from the next.
-  pub readonly reloads: Int = 0,
 }
   claim runs(@comparison, @design, @is_undimmed) and @crowding.limit == @design.limit
   claim @comparison.elapsed <= @days * minutes_per_day
@@ -247,8 +243,7 @@ pub fn App.reload(edit self, design: Design) {
   watched = design.patterns.find_where(pattern => pattern.name == @trial().pattern().name)
   @recount(design, @is_undimmed)
   @selected = watched else 0
-  @notice = :reloaded(is_drawn: false)
-  @reloads += 1
+  @notice = just_reloaded
 }
 
 // Runs this design, in this view, from the start to the current minute.

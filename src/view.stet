@@ -6,13 +6,13 @@ import ./app { App }
 import ./clock
 import ./design_file
 import ./figures
+import ./notice
 import ./panes
 import ./pattern_list
 import ./timeline
 
 const bold = Style { bold: true }
 const dim = Style { dim: true }
-const notice_time = 2s
 
 const key_summary = "space pause  +/- speed  ←→ step  ↑↓ pattern  w worst  r reload  ? keys  q quit"
 
@@ -39,6 +39,7 @@ pub fn show(edit app: App, path: Path) {
   claim never uses files except [io.stat, io.read_text]
 
   main_screen(edit app)
+  notice.run_timer(edit app.notice)
   handle_keys(edit app, path)
   if app.notice is some(:help | :not_reloaded(_)) { backdrop(edit app, path) }
   dialog(edit app, path)
@@ -50,7 +51,7 @@ fn main_screen(edit app: App) {
   panes.show(app)
   timeline.show(app)
   pattern_list.show(edit app)
-  status_line(edit app)
+  status_line(app)
 }
 
 fn dialog(edit app: App, path: Path) {
@@ -138,15 +139,11 @@ fn reload_dialog(edit app: App, path: Path, message: Str) {
   })
 }
 
-fn status_line(edit app: App) {
-  some(:reloaded(is_drawn)) = app.notice else return ui.label(key_summary, style: dim)
-
-  ui.label("Reloaded. The wear so far has been counted again.", style: Style { color: :green })
-
-  // A timer counts from the key, and so includes the reload's work. So the notice's time starts at
-  // a short timer, which can't fire until this frame has been drawn.
-  if ui.after("reload {app.reloads}", if is_drawn { notice_time } else { 1ms }) {
-    app.notice = if is_drawn { none } else { :reloaded(is_drawn: true) }
+fn status_line(app: App) {
+  if app.notice is some(:reloaded(_)) {
+    ui.label("Reloaded. The wear so far has been counted again.", style: Style { color: :green })
+  } else {
+    ui.label(key_summary, style: dim)
   }
 }
 
