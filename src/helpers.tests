@@ -26,7 +26,7 @@ pub fn render(edit session: ui.Session, edit app: App, part: ViewPart) -> tui.Fr
       :whole => view.show(edit app, "my.face")
       :panes => panes.show(app)
       :timeline => timeline.show(app)
-      :pattern_list => pattern_list.show(edit app)
+      :pattern_list => _ = pattern_list.show(app.comparison.trials, app.selected)
     }
   })
 }

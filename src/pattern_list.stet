@@ -1,7 +1,6 @@
 // The list that compares the patterns by their hottest pixels. Up and Down choose the one to watch.
 import extra/term_ui as ui
 import extra/tui { Style }
-import ./app { App }
 import ./comparison { Trial }
 import ./figures
 import ./pattern { Rejection }
@@ -15,19 +14,22 @@ const max_bar_columns = 16
 // What a row needs beside its name and its bar, including the scroll bar.
 const figure_columns = 52
 
-pub fn show(edit app: App) {
-  rows = min(app.comparison.trials.size, max_rows)
-  ui.with_size(height: :fixed(rows), (columns, _) => show_rows(edit app, columns))
+const list_name = "patterns"
+
+// Returns `selected`, or else the pattern that the user has just moved to.
+pub fn show(trials: [Trial], selected: Size) -> Size {
+  var chosen = selected
+  ui.with_size(height: :fixed(min(trials.size, max_rows)), (columns, _) => {
+    chosen = show_rows(trials, selected, columns)
+  })
+
+  chosen
 }
 
-// If the list has been scrolled, returns the lowest pattern that's in view.
-pub fn scrolled_to() -> Size? {
-  (first, end) = ui.visible_items("patterns")
-  if 0 < first < end { end - 1 } else { none }
-}
+// Returns the first pattern that's in view, and the one after the last.
+pub fn in_view() -> (Size, Size) { ui.visible_items(list_name) }
 
-fn show_rows(edit app: App, columns: Size) {
-  trials = app.comparison.trials
+fn show_rows(trials: [Trial], selected: Size, columns: Size) -> Size {
   :running(still) = trials[0] else panic("a face that stays still always fits")
   still_peak = still.peak()
 
@@ -38,15 +40,13 @@ fn show_rows(edit app: App, columns: Size) {
   name_columns = max(min(longest, room - min_bar_columns), min_name_columns)
   bar_columns = (room - name_columns).clamp(min_bar_columns, max_bar_columns)
 
-  selected = ui.list("patterns", trials.size, app.selected, index => ui.row(gap: 1, () => {
+  ui.list(list_name, trials.size, selected, index => ui.row(gap: 1, () => {
     ui.label(
-      "{if index == app.selected { "▸" } else { " " }} {trials[index].pattern().name}",
+      "{if index == selected { "▸" } else { " " }} {trials[index].pattern().name}",
       width: :fixed(name_columns),
     )
     result(trials[index], still_peak, bar_columns)
   }))
-
-  app.select(selected)
 }
 
 fn result(trial: Trial, still_peak: Int, bar_columns: Size) {

@@ -3,18 +3,11 @@ import io
 import extra/term_ui as ui
 import extra/tui { Style }
 import ./app { App }
-import ./clock
 import ./design_file
 import ./figures
+import ./main_screen
 import ./notice
-import ./panes
 import ./pattern_list
-import ./timeline
-
-const bold = Style { bold: true }
-const dim = Style { dim: true }
-
-const key_summary = "space pause  +/- speed  ←→ step  ↑↓ pattern  w worst  r reload  ? keys  q quit"
 
 const keys = [
   ("space", "pause or play"),
@@ -29,7 +22,8 @@ const keys = [
   ("q", "quit"),
 ]
 
-// This runs again after every key or timer, so it changes the state only inside a handler.
+// This runs several times for each key or timer. So it changes the state only inside a handler, and
+// by storing the list's choice, which is the same until the user moves it.
 pub fn show(edit app: App, path: Path) {
   // Reading a pipe or a device can wait for ever, and then no key would work, not even Ctrl-C.
   claim before io.read_text(file, _) {
@@ -38,20 +32,12 @@ pub fn show(edit app: App, path: Path) {
 
   claim never uses files except [io.stat, io.read_text]
 
-  main_screen(edit app)
+  app.select(main_screen.show(app))
   notice.run_timer(edit app.notice)
   handle_keys(edit app, path)
   if app.notice is some(:help | :not_reloaded(_)) { backdrop(edit app, path) }
   dialog(edit app, path)
   if app.is_playing() and ui.every("beat", app.speed.beat) { app.beat() }
-}
-
-fn main_screen(edit app: App) {
-  clock_line(app)
-  panes.show(app)
-  timeline.show(app)
-  pattern_list.show(edit app)
-  status_line(app)
 }
 
 fn dialog(edit app: App, path: Path) {
@@ -62,28 +48,36 @@ fn dialog(edit app: App, path: Path) {
 // Covers the main screen with a copy that lacks the figures which the dialog would cut. A widget
 // can't tell where it is, so both are drawn off the screen to find out.
 fn backdrop(edit app: App, path: Path) {
-  // Selecting the lowest row that's in view scrolls the copy's list as far as the real one. The
-  // last round puts the selection back.
-  selections: List<Size> = if pattern_list.scrolled_to() is some(lowest) {
-    [lowest, app.selected]
-  } else {
-    [app.selected]
-  }
-
+  in_view = pattern_list.in_view()
   theme = ui.Theme { selection: ui.theme().inactive_selection }
   ui.overlay(:top_left, width: :fill, height: :fill, () => ui.canvas((edit frame) => {
     size = (frame.columns, frame.rows)
-    var session = ui.Session.new(size, theme), front = ui.Session.new(size)
-    for index in selections {
-      app.select(index)
-      frame =
-        session.render((edit provider) => with ui.View = edit provider { main_screen(edit app) })
-    }
-
+    frame = copy_of_main_screen(app, in_view, size, theme)
+    var front = ui.Session.new(size)
     figures.erase_covered(edit frame, front.render((edit provider) => with ui.View = edit provider {
       dialog(edit app, path)
     }))
   }))
+}
+
+fn copy_of_main_screen(
+  app: App,
+  in_view: (Size, Size),
+  size: (Int, Int),
+  theme: ui.Theme,
+) -> tui.Frame {
+  // A list only scrolls by following its selection. So if the real one has scrolled, the copy's is
+  // first drawn alone, with the last of the patterns in view selected.
+  (first, end) = in_view
+  var session = ui.Session.new((size.0, end - first), theme)
+  if 0 < first < end {
+    _ = session.render((edit provider) => with ui.View = edit provider {
+      _ = pattern_list.show(app.comparison.trials, end - 1)
+    })
+  }
+
+  session.resize(size)
+  session.render((edit provider) => with ui.View = edit provider { _ = main_screen.show(app) })
 }
 
 fn handle_keys(edit app: App, path: Path) {
@@ -136,26 +130,5 @@ fn reload_dialog(edit app: App, path: Path, message: Str) {
     if ui.is_pressed(:escape, help: "keep the old one") { app.notice = none }
     if ui.is_pressed(:char('q'), help: "quit") { ui.quit() }
     ui.key_help()
-  })
-}
-
-fn status_line(app: App) {
-  if app.notice is some(:reloaded(_)) {
-    ui.label("Reloaded. The wear so far has been counted again.", style: Style { color: :green })
-  } else {
-    ui.label(key_summary, style: dim)
-  }
-}
-
-fn clock_line(app: App) {
-  time = if app.is_finished() { "24:00" } else { clock.format(app.time_of_day()) }
-  state = if app.is_finished() { "finished" } else if app.is_paused { "paused" } else { "playing" }
-  ui.row(gap: 2, () => {
-    ui.label("Day {app.day() + 1} of {app.days}, {time}", style: bold, width: :fixed(21))
-    ui.label("{state}, {app.speed.title}", width: :fixed(19))
-    ui.progress_bar(app.elapsed(), app.total_minutes(), style: dim)
-    if app.is_undimmed {
-      ui.label("undimmed", style: Style { color: :yellow, bold: true })
-    }
   })
 }

@@ -57,3 +57,12 @@ test "the help can open straight after a reload that leaves fewer patterns" {
   save_design(dot_face)
   expect preview.press("r?").contains("Keys") and preview.app.selected == 0
 }
+
+test "the help can open after a reload has shortened a list that has no room to be drawn" {
+  var preview = Preview.new(long_figures)
+  _ = preview.press(down.repeat(6))
+  _ = preview.resize((80, each(0, 3)))
+  save_design(dot_face)
+  _ = preview.press("r?")
+  expect preview.resize((80, 24)).contains("Keys") and preview.app.selected == 0
+}
