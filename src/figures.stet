@@ -1,9 +1,9 @@
 // Text that has figures in it: numbers, times and places. Part of a figure reads as another one, so
 // where there's no room, a figure is left out whole. Any word with a digit counts as one.
 import extra/term_ui as ui
-import extra/tui { Frame, Style }
+import extra/tui { Style }
 
-fn is_figure(word: Str) -> Bool { word.bytes.any(byte => byte.is_digit()) }
+pub fn is_figure(word: Str) -> Bool { word.bytes.any(byte => byte.is_digit()) }
 
 // Cuts text that's too wide, and ends it in an ellipsis. That never touches a figure, even a whole
 // one, which would then look cut.
@@ -35,30 +35,6 @@ pub fn paragraph(text: Str) {
       frame.put(0, row, shorten("{line.trim_end()}{ending}", frame.columns), Style {})
     }
   })
-}
-
-// Blanks each figure that would stick out from behind a dialog. `dialog` has nothing else on it.
-pub fn erase_covered(edit screen: Frame, dialog: Frame) {
-  rows = screen.runs()
-  for row, line in dialog.text().lines() {
-    if line.is_blank() { continue }
-
-    (start, end) = (line.size - line.trim_start().size, tui.display_width(line.trim_end()))
-    var column = 0
-    for run in rows[row] {
-      var at = column
-      for word in run.text.split(' ') {
-        width = tui.display_width(word.trim_suffix(",").trim_suffix(":").trim_suffix("."))
-        if is_figure(word) and at < end and at + width > start {
-          screen.put(at, row, " ".repeat(width), run.style)
-        }
-
-        at += tui.display_width(word) + 1
-      }
-
-      column += tui.display_width(run.text)
-    }
-  }
 }
 
 test "words are cut anywhere, and figures only before they begin" {

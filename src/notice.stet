@@ -1,7 +1,9 @@
 // What the user is being told, and for how long.
 import extra/term_ui as ui
 
-pub type Notice = help | reloaded(is_drawn: Bool) | not_reloaded(Text)
+// A dialog stays until it's closed. `reloaded` takes the bottom line for a while.
+pub type Notice = dialog(Dialog) | reloaded(is_drawn: Bool)
+pub type Dialog = help | not_reloaded(Text)
 
 pub const just_reloaded = Notice.reloaded(is_drawn: false)
 const time_shown = 2s
