@@ -30,8 +30,11 @@ Mistake is Shown {
 type BadLine { message: Text }
 type Placed { line_number: Int, element: Element }
 
-// Whether a row of pixels would have an icon to join.
-type IconState = closed | open | commented_out
+// An `icon` line and its rows so far, which all have this indent. It's placed once it has ended.
+type OpenIcon { line_number: Int, element: Element, rows: List<Text> = [], indent: Text = "" }
+
+// The icon that a row of pixels would join, or else why there's none.
+type IconState = open(OpenIcon) | closed | commented_out
 
 // What the lines so far have said.
 type Draft {
@@ -41,7 +44,6 @@ type Draft {
   dims: List<Dim> = [],
   patterns: List<Pattern> = [],
   icon: IconState = :closed,
-  icon_indent: Text = "",
 }
 
 pub fn parse(text: Str) -> Design {
@@ -58,6 +60,7 @@ pub fn parse(text: Str) -> Design {
     }
   }
 
+  draft.close_icon()
   draft.finish()
 }
 
@@ -69,7 +72,7 @@ fn Draft.read(edit self, line: Str, line_number: Int) {
 
   words = line.words().list()
   keyword = words.first() else return
-  if keyword == "icon" { @icon = :open } else if @icon == :open { @icon = :closed }
+  @close_icon()
   match keyword {
     "screen" => {
       if @screen is not none { fail BadLine { message: "the screen is given twice" } }
@@ -79,8 +82,8 @@ fn Draft.read(edit self, line: Str, line_number: Int) {
       if @limit is not none { fail BadLine { message: "the limit is given twice" } }
       @limit = parse_limit(words)
     }
-    "digits" | "hand" | "icon" =>
-      @placed.push(Placed { line_number, element: parse_element(words) })
+    "digits" | "hand" => @placed.push(Placed { line_number, element: parse_element(words) })
+    "icon" => @icon = :open(OpenIcon { line_number, element: parse_element(words) })
     "dim" => @dims.push(parse_dim(words))
     "pattern" => {
       added = parse_pattern(line)
@@ -97,31 +100,39 @@ fn Draft.read(edit self, line: Str, line_number: Int) {
 // An icon line that's been commented out ends the icon above, so that its rows can't join that one.
 // Before an icon's first row, it's just another place that was tried for the same icon.
 fn Draft.read_comment(edit self, comment: Str) {
-  if @icon == :open
-      and @placed[@placed.size - 1].element.shape is :icon([_, ..])
-      and comment.words().list() is ["icon", "at", ..] {
+  :open(icon) = @icon else return
+  if not icon.rows.is_empty() and comment.words().list() is ["icon", "at", ..] {
+    @close_icon()
     @icon = :commented_out
   }
 }
 
 fn Draft.add_icon_row(edit self, indent: Str, row: Str) {
-  match @icon {
-    :open => {}
+  match edit @icon {
+    :open(icon) => icon.add_row(indent, row)
     :closed => fail BadLine {
       message: "a row of pixels has to follow an icon line, and a comment starts with //",
     }
     :commented_out => fail BadLine { message: "the icon is commented out, but this row isn't" }
   }
+}
 
+fn OpenIcon.add_row(edit self, indent: Str, row: Str) {
   if not row.bytes.all(byte => byte is '#' | '.') { fail expected("only # and . in an icon's row") }
-  :icon(rows) =
-    edit @placed[@placed.size - 1].element.shape else panic("the last element is an icon")
-  if rows.is_empty() { @icon_indent = indent }
-  if indent != @icon_indent {
+  if @rows.is_empty() { @indent = indent }
+  if indent != @indent {
     fail BadLine { message: "an icon's rows have to line up, so write . for an unlit pixel" }
   }
 
-  rows.push(row)
+  @rows.push(row)
+}
+
+// Places the icon that's open, if there is one.
+fn Draft.close_icon(edit self) {
+  :open(icon) = @icon else return
+  element = Element { ..icon.element, shape: :icon(icon.rows) }
+  @placed.push(Placed { line_number: icon.line_number, element })
+  @icon = :closed
 }
 
 fn Draft.finish(self) -> Design {
