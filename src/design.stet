@@ -1,10 +1,10 @@
 // Reads a design file. README.md describes the format.
 import ./brightness { Dim, Level, Percent }
 import ./clock { TimeOfDay, Window }
-import ./element { Coordinate, Element, Field, Hand, Length, Shape }
+import ./element { Element, Field, Hand, Shape }
 import ./face { Face }
-import ./pattern { MinutesPerShift, Pattern, Shifts }
-import ./screen { Diameter, Point, Screen, max_diameter }
+import ./pattern { MinutesPerShift, Pattern }
+import ./screen { Point, Screen, max_diameter }
 
 // Every design is tried with these. The first never moves, and the others are measured against it.
 const built_in_patterns = [
@@ -169,16 +169,6 @@ fn parse_screen(words: [Str]) -> Screen {
   Screen { diameter: parse_number(diameter, 1, max_diameter, "a diameter") }
 }
 
-fn parse_limit(words: [Str]) -> Percent {
-  [_, share] = words else fail expected("`limit N%`")
-  parse_number(
-    share.strip_suffix("%") else fail expected("`limit N%`"),
-    0,
-    100,
-    "a whole percentage",
-  )
-}
-
 fn parse_element(words: [Str]) -> Element {
   (rest, window) = cut_ending(words, "during")
   (shape, level) = cut_ending(rest, "brightness")
@@ -207,22 +197,29 @@ fn cut_ending(words: [Str], keyword: Str) -> ([Str], Str?) {
   (words, none)
 }
 
-// A sign is refused, since +20% could be meant as a fifth brighter.
-fn parse_level(word: Str) -> Level {
-  if word.strip_suffix("%")?.parse_digits(10) is some(number) and Level.of(number) is some(level) {
-    return level
+fn parse_level(word: Str) -> Level { parse_unsigned_percent(word, 1) }
+
+fn parse_above(word: Str) -> Percent { parse_unsigned_percent(word, 0, " after `above`") }
+
+// A sign is refused, since on a line about brightness +20% could be meant as a fifth more.
+fn parse_unsigned_percent(word: Str, low: Int, context: Str = "") -> Int {
+  if word.strip_suffix("%")?.parse_digits(10) is some(number) and low <= number <= 100 {
+    return Int(number)
   }
 
-  fail expected("a whole percentage from 1% to 100%")
+  fail expected("a whole percentage from {low}% to 100%{context}")
 }
 
-fn parse_above(word: Str) -> Percent {
-  if word.strip_suffix("%")?.parse_digits(10) is some(number)
-      and Percent.of(number) is some(share) {
-    return share
-  }
-
-  fail expected("a whole percentage from 0% to 100% after `above`")
+// Unlike those, a limit may have a sign. It's read like the design's plain numbers, and
+// `limit +20%` has always loaded, so refusing it would break designs that work.
+fn parse_limit(words: [Str]) -> Percent {
+  [_, share] = words else fail expected("`limit N%`")
+  parse_number(
+    share.strip_suffix("%") else fail expected("`limit N%`"),
+    0,
+    100,
+    "a whole percentage",
+  )
 }
 
 fn parse_shape(words: [Str]) -> Element {
