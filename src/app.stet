@@ -31,7 +31,9 @@ pub type App {
 }
   claim runs(@comparison, @design, @is_undimmed) and @crowding.limit == @design.limit
   claim @comparison.elapsed <= @days * minutes_per_day
-  claim every time, frame in @comparison.face.frames { @crowding.lit[time] == frame.values().sum() }
+  claim every time, frame in @comparison.face.frames {
+    @crowding.brightness_sums[time] == frame.values().sum()
+  }
   claim @crowding.screen_pixels == @comparison.face.screen.pixels().size
 
 pub fn App.new(design: Design, days: Days, is_undimmed: Bool = false) -> App {

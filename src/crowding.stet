@@ -10,33 +10,35 @@ pub type Crowding {
   pub readonly limit: Percent,
   pub readonly screen_pixels: Size,
   // The sum of the pixels' brightnesses at each time of day.
-  pub readonly lit: List<Int>,
+  pub readonly brightness_sums: List<Int>,
 }
-  claim @lit.size == minutes_per_day
+  claim @brightness_sums.size == minutes_per_day
 
 pub fn Crowding.new(face: Face, limit: Percent) -> Crowding {
   claim result.limit == limit and result.screen_pixels == face.screen.pixels().size
-  claim every time, frame in face.frames { result.lit[time] == frame.values().sum() }
+  claim every time, frame in face.frames { result.brightness_sums[time] == frame.values().sum() }
 
   Crowding {
     limit,
     screen_pixels: face.screen.pixels().size,
-    lit: face.frames.map(frame => total_brightness(frame)),
+    brightness_sums: face.frames.map(frame => total_brightness(frame)),
   }
 }
 
 pub fn Crowding.is_crowded(self, time: TimeOfDay) -> Bool {
   // More is lit than if every pixel were as bright as the limit. A percent is 100 of a Brightness.
-  claim result == (@lit[time] > @screen_pixels * (@limit * 100))
+  claim result == (@brightness_sums[time] > @screen_pixels * (@limit * 100))
 
-  i128(@lit[time]) * 100 > i128(@limit) * @screen_pixels * full_brightness
+  i128(@brightness_sums[time]) * 100 > i128(@limit) * @screen_pixels * full_brightness
 }
 
-// Returns the time with the most lit, and the earliest of a tie.
+// Returns the time with the highest share lit, and the earliest of a tie.
 pub fn Crowding.worst(self) -> TimeOfDay {
-  claim every time, lit in @lit { lit < @lit[result] or lit == @lit[result] and time >= result }
+  claim every time, sum in @brightness_sums {
+    sum < @brightness_sums[result] or sum == @brightness_sums[result] and time >= result
+  }
 
-  @lit.find_max_by(lit => lit) else panic("a day has minutes")
+  @brightness_sums.find_max_by(sum => sum) else panic("a day has minutes")
 }
 
 // Whether too much is lit at this minute of the run, on whichever day it falls.

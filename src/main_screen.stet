@@ -8,7 +8,7 @@ import ./pattern_list
 import ./timeline
 
 const bold = Style { bold: true }
-const dim = Style { dim: true }
+const muted = Style { dim: true }
 
 const key_summary = "space pause  +/- speed  ←→ step  ↑↓ pattern  w worst  r reload  ? keys  q quit"
 
@@ -28,7 +28,7 @@ fn clock_line(app: App) {
   ui.row(gap: 2, () => {
     ui.label("Day {app.day() + 1} of {app.days}, {time}", style: bold, width: :fixed(21))
     ui.label("{state}, {app.speed.title}", width: :fixed(19))
-    ui.progress_bar(app.elapsed(), app.total_minutes(), style: dim)
+    ui.progress_bar(app.elapsed(), app.total_minutes(), style: muted)
     if app.is_undimmed {
       ui.label("undimmed", style: Style { color: :yellow, bold: true })
     }
@@ -39,6 +39,6 @@ fn status_line(app: App) {
   if app.notice is some(:reloaded(_)) {
     ui.label("Reloaded. The wear so far has been counted again.", style: Style { color: :green })
   } else {
-    ui.label(key_summary, style: dim)
+    ui.label(key_summary, style: muted)
   }
 }

@@ -38,25 +38,26 @@ pub fn show(app: App) {
 
 // Rounds up, so that a minute that's over the limit never seems to be at it.
 fn share(crowding: Crowding, time: TimeOfDay) -> Text {
-  tenths = (crowding.lit[time] * 1000).ceil_div(crowding.screen_pixels * full_brightness)
+  tenths =
+    (crowding.brightness_sums[time] * 1000).ceil_div(crowding.screen_pixels * full_brightness)
   "{tenths / 10}.{tenths % 10}%"
 }
 
 // Each column shows the busiest of its minutes, so that a single crowded one can't be missed. The
 // bars go from the day's least to its most.
 fn chart(edit frame: Frame, crowding: Crowding, now: TimeOfDay) {
-  least = crowding.lit.min() else panic("a day has minutes")
-  most = crowding.lit[crowding.worst()]
+  sums = crowding.brightness_sums
+  least = sums.min() else panic("a day has minutes")
+  most = sums[crowding.worst()]
   columns = min(frame.columns, minutes_per_day)
   for column in 0..columns {
     start = column * minutes_per_day / columns
     end = (column + 1) * minutes_per_day / columns
-    busiest =
-      start + (crowding.lit[start..end].find_max_by(lit => lit) else panic("a column has minutes"))
+    busiest = start + (sums[start..end].find_max_by(sum => sum) else panic("a column has minutes"))
     height = if most == least {
       0
     } else {
-      (crowding.lit[busiest] - least) * (bars.size - 1) / (most - least)
+      (sums[busiest] - least) * (bars.size - 1) / (most - least)
     }
 
     style = Style { color: if crowding.is_crowded(busiest) { :red } else { :numbered(244) } }

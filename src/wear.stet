@@ -8,21 +8,21 @@ import ./screen { Point, Screen, max_diameter }
 
 part proofs/wear
 
-// The counts cover the run's first `elapsed` minutes.
+// The amounts cover the run's first `elapsed` minutes.
 pub type Wear {
   pub readonly face: Frozen<Face>,
   pub readonly pattern: Pattern,
   pub readonly elapsed: Size,
-  counts: List<Int>,
+  amounts: List<Int>,
 }
   // A rejected pattern never runs.
   claim @pattern.fits(@face.value)
-  claim @counts.size == max_diameter * max_diameter
+  claim @amounts.size == max_diameter * max_diameter
 
-  // The counts depend on how far the run has got, and not on how it got there.
+  // The amounts depend on how far the run has got, and not on how it got there.
   claim every pixel: Point {
     if is_in_grid(pixel) {
-      @counts[cell(pixel)] == worn(@face.value, @pattern, pixel, @elapsed)
+      @amounts[cell(pixel)] == worn(@face.value, @pattern, pixel, @elapsed)
     }
   }
 
@@ -74,7 +74,7 @@ pub fn Wear.new(face: Frozen<Face>, pattern: Pattern) -> Wear {
   claim if succeeds { result.elapsed == 0 }
 
   if pattern.rejection(face.value) is some(reason) { fail reason }
-  Wear { face, pattern, elapsed: 0, counts: List.filled(max_diameter * max_diameter, 0) }
+  Wear { face, pattern, elapsed: 0, amounts: List.filled(max_diameter * max_diameter, 0) }
 }
 
 // Runs forward or back to this minute, by the shortest way.
@@ -95,7 +95,7 @@ pub fn Wear.seek(edit self, minute: Size) {
 }
 
 fn Wear.restart(edit self) {
-  @counts = List.filled(@counts.size, 0)
+  @amounts = List.filled(@amounts.size, 0)
   @elapsed = 0
 }
 
@@ -104,7 +104,7 @@ fn Wear.repeat(edit self, times: Size) {
   proved require @pattern.is_cycle(@elapsed)
 
   proof cycles_add_up(@face.value, @pattern, @elapsed, times)
-  @counts = @counts.map(count => count * times)
+  @amounts = @amounts.map(amount => amount * times)
   @elapsed *= times
 }
 
@@ -117,7 +117,7 @@ fn Wear.walk_to(edit self, minute: Size) {
 }
 
 fn Wear.step_forward(edit self) {
-  tally(edit @counts, @face.frames[@elapsed % minutes_per_day], @pattern.shift_at(@elapsed), 1)
+  tally(edit @amounts, @face.frames[@elapsed % minutes_per_day], @pattern.shift_at(@elapsed), 1)
   @elapsed += 1
 }
 
@@ -125,27 +125,27 @@ fn Wear.step_back(edit self) {
   require @elapsed > 0
 
   @elapsed -= 1
-  tally(edit @counts, @face.frames[@elapsed % minutes_per_day], @pattern.shift_at(@elapsed), -1)
+  tally(edit @amounts, @face.frames[@elapsed % minutes_per_day], @pattern.shift_at(@elapsed), -1)
 }
 
-fn tally(edit counts: List<Int>, frame: Frame, shift: Point, sign: Int) {
-  proved require counts.size == max_diameter * max_diameter
+fn tally(edit amounts: List<Int>, frame: Frame, shift: Point, sign: Int) {
+  proved require amounts.size == max_diameter * max_diameter
   proved require every lit, _ in frame { is_in_grid(lit.plus(shift)) }
-  claim counts.size == (old counts).size
+  claim amounts.size == (old amounts).size
   claim every pixel: Point {
     if is_in_grid(pixel) {
-      counts[cell(pixel)] == (old counts)[cell(pixel)] + sign * brightness_on(frame, shift, pixel)
+      amounts[cell(pixel)] == (old amounts)[cell(pixel)] + sign * brightness_on(frame, shift, pixel)
     }
   }
 
-  for lit, shown in frame { counts[cell(lit.plus(shift))] += sign * shown }
+  for lit, shown in frame { amounts[cell(lit.plus(shift))] += sign * shown }
 }
 
 pub fn Wear.amount_at(self, pixel: Point) -> Int {
   require is_in_grid(pixel)
   claim result == worn(@face.value, @pattern, pixel, @elapsed)
 
-  @counts[cell(pixel)]
+  @amounts[cell(pixel)]
 }
 
 // Returns the wear of the hottest pixel.
@@ -156,7 +156,7 @@ pub fn Wear.peak(self) -> Int {
 
   claim any pixel: Point { is_in_grid(pixel) and @amount_at(pixel) == result }
 
-  index = @counts.find_max_by(count => count) else panic("the grid isn't empty")
+  index = @amounts.find_max_by(amount => amount) else panic("the grid isn't empty")
   @amount_at(Point { x: index % max_diameter, y: index / max_diameter })
 }
 
@@ -166,7 +166,7 @@ pub spec fn HotPixel.ranks_above(self, other: HotPixel) -> Bool {
   @amount > other.amount or @amount == other.amount and @pixel.is_before(other.pixel)
 }
 
-// Returns the pixels that have been lit at all, hottest first. Ties are in reading order.
+// Returns the pixels that have any wear, hottest first. Ties are in reading order.
 pub fn Wear.hottest(self) -> List<HotPixel> {
   claim every hot in result {
     hot.amount > 0 and hot.amount == worn(@face.value, @pattern, hot.pixel, @elapsed)

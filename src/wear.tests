@@ -66,13 +66,13 @@ fn is_more_lit_than(percent: Percent, elements: [Element], time: clock.TimeOfDay
 }
 
 // Asks every element and every dim about every minute.
-fn model_counts(
+fn model_amounts(
   elements: [Element],
   dims: [Dim],
   pattern: Pattern,
   elapsed: Size,
 ) -> Map<Point, Int> {
-  var counts = Map<Point, Int>(), step = 0, held = 0
+  var amounts = Map<Point, Int>(), step = 0, held = 0
   brightest_first = elements.sorted_by(element => -element.brightness)
   for minute in 0..elapsed {
     shift = pattern.shifts[step]
@@ -90,7 +90,7 @@ fn model_counts(
       for lit in element.pixels(minute % 1440) {
         if lit_so_far.has(lit) { continue }
         lit_so_far.add(lit)
-        counts.get_or_insert(
+        amounts.get_or_insert(
           Point { x: lit.x + shift.x, y: lit.y + shift.y },
           0,
         ) += element.brightness * lowest
@@ -101,7 +101,7 @@ fn model_counts(
     if held == pattern.minutes_per_shift { (step, held) = ((step + 1) % pattern.shifts.size, 0) }
   }
 
-  counts
+  amounts
 }
 
 type Nudge = Int where -1 <= it <= 1
@@ -119,7 +119,7 @@ test "any route to a minute agrees with a plain count" (
   pattern = pattern_of(hold, nudges.map(((x, y)) => (Int(x), Int(y))) + [(0, 0)])
   var wear = wear_of(elements, pattern, dims)
   for stop in stops { wear.seek(stop) }
-  expected = model_counts(elements, dims, pattern, stops.last() else 0)
+  expected = model_amounts(elements, dims, pattern, stops.last() else 0)
   expect Map.of(wear.hottest(), hot => (hot.pixel, hot.amount)) == expected
 }
 
@@ -131,7 +131,7 @@ test "a jump over many cycles agrees with a plain count" {
   wear.seek(each(0, 5000, 60_000))
   wear.seek(25_001)
   expect Map.of(wear.hottest(), hot => (hot.pixel, hot.amount))
-    == model_counts(elements, dims, pattern, 25_001)
+    == model_amounts(elements, dims, pattern, 25_001)
 }
 
 test "turning down an element or a dim, or adding a dim, adds to no pixel's wear" (
@@ -182,7 +182,7 @@ test "with `above`, any route to a minute agrees with a plain count, in either o
 
   for stop in stops { wear.seek(stop) }
   expect Map.of(wear.hottest(), hot => (hot.pixel, hot.amount))
-    == model_counts(elements, dims, pattern, stops[2])
+    == model_amounts(elements, dims, pattern, stops[2])
 }
 
 test "with `above`, turning down an element or adding a dim adds to no pixel's wear" (

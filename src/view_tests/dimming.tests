@@ -146,7 +146,8 @@ test "a dim with `above` stays on, even if it takes the face below its own share
   text = "screen 10\nicon at 3,4 brightness 80%\n####\n####\ndim to 50% above {above}%"
   var preview = Preview.new(text, days: 1)
   expect preview.lit_at(0) == share
-  expect preview.app.crowding.lit.all(lit => lit == preview.app.crowding.lit[0])
+  sums = preview.app.crowding.brightness_sums
+  expect sums.all(sum => sum == sums[0])
   expect peak_of(preview.press("e"), "still") == peak
 }
 
