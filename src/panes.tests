@@ -112,6 +112,9 @@ fn face_color(shown: Int?) -> Color {
   }
 }
 
+// `amount` is in ten-thousandths of a minute.
+fn heat_color(amount: Int) -> Color { heat.ink(amount, run_minutes * 10_000).color }
+
 // These have every shift and every icon, on both days, and the two ends of the run.
 fn some_minute() -> Int {
   each(0, 7, 14, 450, 1439, 1440, 1442, 1890, 2879, run_minutes)
@@ -134,7 +137,7 @@ test "each pixel of the heat map has the color of its own wear" {
     drawn(hop, minute, zoom),
     9 * zoom + 2,
     zoom,
-    pixel => heat.ink(wear.get(pixel) else 0, run_minutes * 10_000).color,
+    pixel => heat_color(wear.get(pixel) else 0),
   ) == []
 }
 
@@ -160,18 +163,18 @@ test "the six hottest pixels are listed in order, in their colors on the heat ma
   expect swatches(drawn(hop, minute), 1, 7) == hottest.first_items(6).map(
     ((pixel, amount)) => (
       "{pixel.x},{pixel.y} {(amount / 10_000).with_commas()}",
-      heat.ink(amount, run_minutes * 10_000).color,
+      heat_color(amount),
     )
   )
 }
 
 test "the legend has the heat map's colors for shares of the whole run" {
   expect swatches(drawn(hop, 450), 9, 14) == [
-    ("100% 2,880", heat.ink(2880, run_minutes).color),
-    ("50% 1,440", heat.ink(1440, run_minutes).color),
-    ("25% 720", heat.ink(720, run_minutes).color),
-    ("10% 288", heat.ink(288, run_minutes).color),
-    ("1% 28", heat.ink(28, run_minutes).color),
+    ("100% 2,880", heat_color(2880 * 10_000)),
+    ("50% 1,440", heat_color(1440 * 10_000)),
+    ("25% 720", heat_color(720 * 10_000)),
+    ("10% 288", heat_color(288 * 10_000)),
+    ("1% 28", heat_color(28 * 10_000)),
   ]
 }
 

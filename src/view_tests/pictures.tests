@@ -2,6 +2,7 @@
 import extra/tui
 import ../brightness { Level }
 import ../heat
+import ../wear { full_wear }
 import ./preview { Preview, clock_face, dot_face, left }
 
 test "the face shows the time" {
@@ -32,9 +33,9 @@ test "the heat map grows, beside a list of the hottest pixels" {
   var preview = Preview.new(dot_face)
   expect heat_colors(preview.frame()).is_empty()
   expect preview.wait(1s).contains("14,14        60")
-  expect heat_colors(preview.frame()) == [heat.ink(60, 2880).color]
+  expect heat_colors(preview.frame()) == [heat.ink(full_wear(60), full_wear(2880)).color]
   expect preview.press("e").contains("14,14     2,880")
-  expect heat_colors(preview.frame()) == [heat.ink(2880, 2880).color]
+  expect heat_colors(preview.frame()) == [heat.ink(full_wear(2880), full_wear(2880)).color]
 }
 
 // Returns the codes that a terminal of 16 colors is sent for the face's lit pixels.
