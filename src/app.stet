@@ -31,8 +31,8 @@ pub type App {
 }
   claim runs(@comparison, @design, @is_undimmed) and @crowding.limit == @design.limit
   claim @comparison.elapsed <= @days * minutes_per_day
-  claim every time, frame in @comparison.face.frames {
-    @crowding.brightness_sums[time] == frame.values().sum()
+  claim every time, snapshot in @comparison.face.snapshots {
+    @crowding.brightness_sums[time] == snapshot.values().sum()
   }
   claim @crowding.screen_pixels == @comparison.face.screen.pixels().size
 
@@ -186,8 +186,8 @@ pub fn App.jump_to(edit self, minute: Int) {
 pub fn App.jump_to_worst(edit self) {
   claim @has_setup_of(old self)
   claim @is_paused and @elapsed() == (old self).day() * minutes_per_day + @crowding.worst()
-  claim every frame in @comparison.face.frames {
-    frame.values().sum() <= @comparison.face.frames[@time_of_day()].values().sum()
+  claim every snapshot in @comparison.face.snapshots {
+    snapshot.values().sum() <= @comparison.face.snapshots[@time_of_day()].values().sum()
   }
 
   @jump_to(@day() * minutes_per_day + @crowding.worst())

@@ -28,7 +28,7 @@ test "a pattern moves wear around, but never loses or adds any" {
 
   var total = 0
   for minute in 0..elapsed {
-    total += face.total_brightness(comparison.face.frames[minute % 1440])
+    total += face.total_brightness(comparison.face.snapshots[minute % 1440])
   }
 
   for trial in comparison.trials {

@@ -16,12 +16,14 @@ pub type Crowding {
 
 pub fn Crowding.new(face: Face, limit: Percent) -> Crowding {
   claim result.limit == limit and result.screen_pixels == face.screen.pixels().size
-  claim every time, frame in face.frames { result.brightness_sums[time] == frame.values().sum() }
+  claim every time, snapshot in face.snapshots {
+    result.brightness_sums[time] == snapshot.values().sum()
+  }
 
   Crowding {
     limit,
     screen_pixels: face.screen.pixels().size,
-    brightness_sums: face.frames.map(frame => total_brightness(frame)),
+    brightness_sums: face.snapshots.map(snapshot => total_brightness(snapshot)),
   }
 }
 

@@ -48,7 +48,7 @@ test "a design with every kind of line" {
 
   design = parse(sample)
   expect design.limit == 20
-  expect design.face.frames == Face.new(Screen { diameter: 29 }, elements, dims).frames
+  expect design.face.snapshots == Face.new(Screen { diameter: 29 }, elements, dims).snapshots
   expect design.patterns.map(each => each.name) == ["still", "sway", "orbit", "wander", "hop"]
   expect design.patterns[4] == Pattern {
     name: "hop",
@@ -58,7 +58,7 @@ test "a design with every kind of line" {
 }
 
 test "a file from a Windows editor" {
-  expect parse("\u{feff}screen 3\r\nicon at 1,1\r\n\t#\r\n").face.frames[0].size == 1
+  expect parse("\u{feff}screen 3\r\nicon at 1,1\r\n\t#\r\n").face.snapshots[0].size == 1
 }
 
 test "the built-in patterns move a pixel at a time, and come back to where they began" {
@@ -180,7 +180,7 @@ test "an icon lights what its rows show in the file, and is refused if they don'
   }
 
   if rows.all(row => row.0 == rows[0].0) {
-    expect parse(text).face.frames[0].keys() == drawn.keys()
+    expect parse(text).face.snapshots[0].keys() == drawn.keys()
   } else {
     expect parse(text) fails Mistake { .. }
   }
@@ -287,7 +287,7 @@ fn expect_rows_kept_apart(lines: [Line]) {
     for y in 0..height { drawn.add(Point { x: 20 + x, y: 20 + y }) }
   }
 
-  expect Set.of(parse(text).face.frames[0].keys()) == drawn
+  expect Set.of(parse(text).face.snapshots[0].keys()) == drawn
 }
 
 test "a row is lit only as part of the icon that it was written under" (lines: [Line; 6]) {

@@ -5,22 +5,22 @@ import ./clock { TimeOfDay, minutes_per_day }
 import ./element { Element }
 import ./screen { Point, Screen }
 
-// A frame has each lit pixel just once, however many elements overlap there.
-pub type Frame = Map<Point, Brightness>
+// The face in one minute. It has each lit pixel just once, however many elements overlap there.
+pub type Snapshot = Map<Point, Brightness>
 
 // Returns the sum of the pixels' brightnesses.
-pub fn total_brightness(frame: Frame) -> Int {
-  claim result == frame.values().sum()
+pub fn total_brightness(snapshot: Snapshot) -> Int {
+  claim result == snapshot.values().sum()
 
   var total = 0
-  for _, shown in frame { total += shown }
+  for _, shown in snapshot { total += shown }
   total
 }
 
-pub type Face { pub readonly screen: Screen, pub readonly frames: List<Frame> }
-  claim @frames.size == minutes_per_day
-  claim every frame in @frames {
-    every pixel, _ in frame { @screen.has(pixel) }
+pub type Face { pub readonly screen: Screen, pub readonly snapshots: List<Snapshot> }
+  claim @snapshots.size == minutes_per_day
+  claim every snapshot in @snapshots {
+    every pixel, _ in snapshot { @screen.has(pixel) }
   }
 
 // `element` is a position in the list of elements.
@@ -37,57 +37,62 @@ pub fn Face.new(screen: Screen, elements: [Element], dims: [Dim] = []) -> Face {
   }
 
   screen_pixels = screen.pixels().size
-  var frames = List<Frame>()
+  var snapshots = List<Snapshot>()
   for time in 0..minutes_per_day {
-    invariant frames.size == time and every done, frame in frames {
-      dim = dimmed_to(dims, done, Coverage { lit_pixels: frame.size, screen_pixels })
-      is_frame_of(frame, elements, dim, done)
+    invariant snapshots.size == time and every done, snapshot in snapshots {
+      dim = dimmed_to(dims, done, Coverage { lit_pixels: snapshot.size, screen_pixels })
+      is_snapshot_of(snapshot, elements, dim, done)
     }
 
-    var frame = draw_frame(screen, elements, time)
-    dim = dimmed_to(dims, time, Coverage { lit_pixels: frame.size, screen_pixels })
-    dim_frame(edit frame, dim)
-    prove is_frame_of(frame, elements, dim, time)
-    frames.push(frame)
+    var snapshot = draw_snapshot(screen, elements, time)
+    dim = dimmed_to(dims, time, Coverage { lit_pixels: snapshot.size, screen_pixels })
+    dim_snapshot(edit snapshot, dim)
+    prove is_snapshot_of(snapshot, elements, dim, time)
+    snapshots.push(snapshot)
   }
 
-  Face { screen, frames }
+  Face { screen, snapshots }
 }
 
 pub spec fn Face.is_drawn_from(self, elements: [Element], dims: [Dim]) -> Bool {
   every time in 0..minutes_per_day {
-    is_frame_of(@frames[time], elements, dimmed_to(dims, time, @coverage(time)), time)
+    is_snapshot_of(@snapshots[time], elements, dimmed_to(dims, time, @coverage(time)), time)
   }
 }
 
 // A pixel is lit exactly when some element covers it, and is as bright as the brightest that does.
-pub spec fn is_frame_of(frame: Frame, elements: [Element], dim: Level, time: TimeOfDay) -> Bool {
-  (every pixel: Point { frame.has(pixel) == is_covered(elements, time, pixel) })
-    and every pixel, shown in frame { is_brightest(elements, dim, time, pixel, shown) }
+pub spec fn is_snapshot_of(
+  snapshot: Snapshot,
+  elements: [Element],
+  dim: Level,
+  time: TimeOfDay,
+) -> Bool {
+  (every pixel: Point { snapshot.has(pixel) == is_covered(elements, time, pixel) })
+    and every pixel, shown in snapshot { is_brightest(elements, dim, time, pixel, shown) }
 }
 
 pub spec fn Face.coverage(self, time: TimeOfDay) -> Coverage {
-  Coverage { lit_pixels: @frames[time].size, screen_pixels: @screen.pixels().size }
+  Coverage { lit_pixels: @snapshots[time].size, screen_pixels: @screen.pixels().size }
 }
 
 // This face lights the same pixels as the other at every time, and all at full brightness.
 pub spec fn Face.is_undimmed_of(self, other: Face) -> Bool {
-  @screen == other.screen and every time, frame in @frames {
-    (every pixel: Point { frame.has(pixel) == other.frames[time].has(pixel) })
-      and every _, shown in frame { shown == full_brightness }
+  @screen == other.screen and every time, snapshot in @snapshots {
+    (every pixel: Point { snapshot.has(pixel) == other.snapshots[time].has(pixel) })
+      and every _, shown in snapshot { shown == full_brightness }
   }
 }
 
 pub fn Face.undimmed(self) -> Face {
   claim result.is_undimmed_of(self)
 
-  var frames = copy @frames
-  for edit frame in frames { undim(edit frame) }
-  Face { screen: @screen, frames }
+  var snapshots = copy @snapshots
+  for edit snapshot in snapshots { undim(edit snapshot) }
+  Face { screen: @screen, snapshots }
 }
 
-fn undim(edit frame: Frame) {
-  for _, edit shown in frame { shown = full_brightness }
+fn undim(edit snapshot: Snapshot) {
+  for _, edit shown in snapshot { shown = full_brightness }
 }
 
 pub spec fn is_covered(elements: [Element], time: TimeOfDay, pixel: Point) -> Bool {
@@ -112,7 +117,7 @@ pub spec fn is_brightest(
 }
 
 // Draws the elements at their own brightness, before any dim.
-fn draw_frame(screen: Screen, elements: [Element], time: TimeOfDay) -> Frame {
+fn draw_snapshot(screen: Screen, elements: [Element], time: TimeOfDay) -> Snapshot {
   claim if succeeds {
     every pixel, shown in result {
       screen.has(pixel) and is_brightest(elements, 100, time, pixel, shown)
@@ -130,14 +135,14 @@ fn draw_frame(screen: Screen, elements: [Element], time: TimeOfDay) -> Frame {
       and not screen.has(pixel)
   }
 
-  var frame = Frame()
+  var snapshot = Snapshot()
   for index, element in elements {
-    // The frame is what the elements so far would draw by themselves.
+    // The snapshot is what the elements so far would draw by themselves.
     invariant every pixel: Point {
-      frame.has(pixel) == any done in 0..index { elements[done].pixels(time).has(pixel) }
+      snapshot.has(pixel) == any done in 0..index { elements[done].pixels(time).has(pixel) }
     }
 
-    invariant every pixel, shown in frame {
+    invariant every pixel, shown in snapshot {
       screen.has(pixel) and is_brightest(elements[..index], 100, time, pixel, shown)
     }
 
@@ -146,33 +151,33 @@ fn draw_frame(screen: Screen, elements: [Element], time: TimeOfDay) -> Frame {
       fail OffScreen { element: index, time, pixel }
     }
 
-    light(edit frame, pixels, element.brightness * 100)
+    light(edit snapshot, pixels, element.brightness * 100)
   }
 
-  frame
+  snapshot
 }
 
 // Before any dim, each brightness is a whole percentage, so nothing is rounded.
-fn dim_frame(edit frame: Frame, dim: Level) {
-  proved require every _, shown in frame { shown % 100 == 0 }
-  claim frame.size == (old frame).size
-  claim every pixel: Point { frame.has(pixel) == (old frame).has(pixel) }
-  claim every pixel, shown in frame {
-    (old frame).get(pixel) is some(own) and shown * 100 == own * dim
+fn dim_snapshot(edit snapshot: Snapshot, dim: Level) {
+  proved require every _, shown in snapshot { shown % 100 == 0 }
+  claim snapshot.size == (old snapshot).size
+  claim every pixel: Point { snapshot.has(pixel) == (old snapshot).has(pixel) }
+  claim every pixel, shown in snapshot {
+    (old snapshot).get(pixel) is some(own) and shown * 100 == own * dim
   }
 
-  for _, edit shown in frame { shown = shown / 100 * dim }
+  for _, edit shown in snapshot { shown = shown / 100 * dim }
 }
 
 // Makes these pixels at least this bright.
-fn light(edit frame: Frame, pixels: [Point], least: Brightness) {
+fn light(edit snapshot: Snapshot, pixels: [Point], least: Brightness) {
   claim every pixel: Point {
-    before = (old frame).get(pixel)
-    frame.get(pixel) == if pixels.has(pixel) { max(before else least, least) } else { before }
+    before = (old snapshot).get(pixel)
+    snapshot.get(pixel) == if pixels.has(pixel) { max(before else least, least) } else { before }
   }
 
   for pixel in pixels {
-    edit shown = frame.get_or_insert(pixel, least)
+    edit shown = snapshot.get_or_insert(pixel, least)
     shown = max(shown, least)
   }
 }

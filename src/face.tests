@@ -1,7 +1,7 @@
 const small = Screen { diameter: 5 }
 
 fn middle_row(face: Face, time: TimeOfDay) -> List<Int> {
-  List.filled_by(5, x => Int(face.frames[time].get(Point { x, y: 2 }) else 0))
+  List.filled_by(5, x => Int(face.snapshots[time].get(Point { x, y: 2 }) else 0))
 }
 
 test "overlapping elements light a pixel once" {
@@ -10,7 +10,7 @@ test "overlapping elements light a pixel once" {
   face = Face.new(small, [bar, hand, bar])
 
   // The hand covers one pixel of the bar when it points up, and two when it points right.
-  expect face.frames[0].size == 5 and face.frames[15].size == 4
+  expect face.snapshots[0].size == 5 and face.snapshots[15].size == 4
 }
 
 test "a pixel is as bright as the brightest element that covers it, in either order" {
@@ -43,7 +43,7 @@ test "a dim with `above` counts a pixel once, and in full, however it's covered 
 }
 
 test "a face with no elements is dark" {
-  expect Face.new(small, []).frames.all(frame => frame.is_empty())
+  expect Face.new(small, []).snapshots.all(snapshot => snapshot.is_empty())
 }
 
 test "an element can't reach off the screen, even for a minute" {
@@ -57,6 +57,6 @@ test "an element can't reach off the screen, even for a minute" {
 }
 
 test "an icon's dark pixels may lie off the screen" {
-  expect Face.new(small, [Element { x: 0, y: 0, shape: :icon([".#.....", "#"]) }]).frames[0].size
+  expect Face.new(small, [Element { x: 0, y: 0, shape: :icon([".#.....", "#"]) }]).snapshots[0].size
     == 2
 }

@@ -90,7 +90,7 @@ fn pane(title: Str, face: Face, room: Room, ink_of: fn(Point) -> Ink) {
 fn face_pane(app: App, wear: Wear, room: Room) {
   shift = wear.pattern.shift_at(app.elapsed())
   shifted = Map.of_pairs(
-    wear.face.frames[app.time_of_day()].map((pixel, shown) => (pixel.plus(shift), shown))
+    wear.face.snapshots[app.time_of_day()].map((pixel, shown) => (pixel.plus(shift), shown))
   )
   pane(
     figures.shorten("Face, shifted {shift}", room.columns),
@@ -113,7 +113,7 @@ fn heat_pane(wear: Wear, total_minutes: Size, room: Room) {
 fn rejection_pane(face: Face, reason: Rejection, room: Room) {
   title = figures.shorten("Face at {clock.format(reason.time)}", room.columns)
   pane(title, face, room, pixel => {
-    shown = face.frames[reason.time].get(pixel) else return picture.unlit
+    shown = face.snapshots[reason.time].get(pixel) else return picture.unlit
     if face.screen.has(pixel.plus(reason.shift)) { gray.ink(shown) } else { pushed_off }
   })
 }

@@ -27,26 +27,27 @@ const sink = 5
 const run_minutes = 2880
 
 // Returns each lit pixel's brightness, out of 10,000.
-fn model_frame(time: Int) -> Map<(Int, Int), Int> {
+fn model_snapshot(time: Int) -> Map<(Int, Int), Int> {
   dim = if time >= 1410 or time < 10 { 9 } else { 100 }
-  var frame = Map.of([(3, 2), (4, 2), (3, 3)], pixel => (pixel, 35 * dim))
+  var snapshot = Map.of([(3, 2), (4, 2), (3, 3)], pixel => (pixel, 35 * dim))
   if 360 <= time < 1438 {
-    for x in 3..=5 { frame[(x, 3)] = 100 * dim }
+    for x in 3..=5 { snapshot[(x, 3)] = 100 * dim }
   }
 
-  if time >= 1380 or time < 3 { frame[(5, 5)] = 100 * dim }
+  if time >= 1380 or time < 3 { snapshot[(5, 5)] = 100 * dim }
   if time == 450 {
-    for x in 4..=5 { frame[(x, 6)] = 70 * dim }
+    for x in 4..=5 { snapshot[(x, 6)] = 70 * dim }
   }
 
-  frame
+  snapshot
 }
 
 // Returns the pixels that are lit at this minute of the run, under `hop`.
 fn model_lit(minute: Int) -> Map<Point, Int> {
   (right, down) = [(0, 0), (2, 1), (-1, 2)][minute / 7 % 3]
   Map.of_pairs(
-    model_frame(minute % 1440).map(((x, y), shown) => (Point { x: x + right, y: y + down }, shown))
+    model_snapshot(minute % 1440)
+      .map(((x, y), shown) => (Point { x: x + right, y: y + down }, shown))
   )
 }
 
@@ -183,7 +184,7 @@ test "a rejection is pictured at its own time, with just the pixels that it push
   frame = drawn(sink, each(0, 1000), zoom)
   expect wrong_pixels(frame, 0, zoom, pixel => {
     if (pixel.x, pixel.y) == (4, 6) { return red }
-    face_color(model_frame(450).get((pixel.x, pixel.y)))
+    face_color(model_snapshot(450).get((pixel.x, pixel.y)))
   }) == []
 }
 

@@ -40,13 +40,13 @@ pub data Rejection { shift: Point, pixel: Point, time: TimeOfDay }
 
 pub spec fn Rejection.is_true_of(self, pattern: Pattern, face: Face) -> Bool {
   pattern.shifts.has(@shift)
-    and face.frames[@time].has(@pixel)
+    and face.snapshots[@time].has(@pixel)
     and not face.screen.has(@pixel.plus(@shift))
 }
 
 pub spec fn Pattern.fits(self, face: Face) -> Bool {
-  every frame in face.frames {
-    every pixel, _ in frame {
+  every snapshot in face.snapshots {
+    every pixel, _ in snapshot {
       every shift in @shifts { face.screen.has(pixel.plus(shift)) }
     }
   }
@@ -59,7 +59,7 @@ pub fn Pattern.rejection(self, face: Face) -> Rejection? {
 
   for pixel in face.screen.pixels() {
     shift = @shifts.first_where(shift => not face.screen.has(pixel.plus(shift))) else continue
-    time = face.frames.find_where(frame => frame.has(pixel)) else continue
+    time = face.snapshots.find_where(snapshot => snapshot.has(pixel)) else continue
     return Rejection { shift, pixel, time }
   }
 

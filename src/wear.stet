@@ -2,7 +2,7 @@
 // amount of wear is a whole number, in ten-thousandths of a minute at full brightness.
 import ./brightness { Brightness, full_brightness }
 import ./clock { minutes_per_day }
-import ./face { Face, Frame }
+import ./face { Face, Snapshot }
 import ./pattern { Pattern }
 import ./screen { Point, Screen, max_diameter }
 
@@ -33,21 +33,22 @@ pub spec fn worn(face: Face, pattern: Pattern, pixel: Point, elapsed: Int) -> In
 
   if elapsed <= 0 { return 0 }
   minute = elapsed - 1
-  frame = face.frames[minute % minutes_per_day]
+  snapshot = face.snapshots[minute % minutes_per_day]
   shift = pattern.shifts[minute / pattern.minutes_per_shift % pattern.shifts.size]
-  worn(face, pattern, pixel, minute) + brightness_on(frame, shift, pixel)
+  worn(face, pattern, pixel, minute) + brightness_on(snapshot, shift, pixel)
 }
 
 // A shift carries each pixel's brightness with it. Where none lands, this is 0.
-pub spec fn brightness_on(frame: Frame, shift: Point, pixel: Point) -> Int {
+pub spec fn brightness_on(snapshot: Snapshot, shift: Point, pixel: Point) -> Int {
   claim 0 <= result <= full_brightness
-  claim every lit, shown in frame {
+  claim every lit, shown in snapshot {
     if lands_on(lit, shift, pixel) { result == shown }
   }
 
-  claim result == 0 or any lit, _ in frame { lands_on(lit, shift, pixel) }
+  claim result == 0 or any lit, _ in snapshot { lands_on(lit, shift, pixel) }
 
-  entry = frame.entry_list().first_where(entry => lands_on(entry.key, shift, pixel)) else return 0
+  entry =
+    snapshot.entry_list().first_where(entry => lands_on(entry.key, shift, pixel)) else return 0
   entry.value
 }
 
@@ -59,7 +60,7 @@ pub spec fn lands_on(lit: Point, shift: Point, pixel: Point) -> Bool {
 // pixels.
 pub spec fn total_worn(face: Face, elapsed: Int) -> Int {
   if elapsed <= 0 { return 0 }
-  total_worn(face, elapsed - 1) + face.frames[(elapsed - 1) % minutes_per_day].values().sum()
+  total_worn(face, elapsed - 1) + face.snapshots[(elapsed - 1) % minutes_per_day].values().sum()
 }
 
 // Returns the wear of a pixel that's at full brightness for this long.
@@ -117,7 +118,7 @@ fn Wear.walk_to(edit self, minute: Size) {
 }
 
 fn Wear.step_forward(edit self) {
-  tally(edit @amounts, @face.frames[@elapsed % minutes_per_day], @pattern.shift_at(@elapsed), 1)
+  tally(edit @amounts, @face.snapshots[@elapsed % minutes_per_day], @pattern.shift_at(@elapsed), 1)
   @elapsed += 1
 }
 
@@ -125,20 +126,21 @@ fn Wear.step_back(edit self) {
   require @elapsed > 0
 
   @elapsed -= 1
-  tally(edit @amounts, @face.frames[@elapsed % minutes_per_day], @pattern.shift_at(@elapsed), -1)
+  tally(edit @amounts, @face.snapshots[@elapsed % minutes_per_day], @pattern.shift_at(@elapsed), -1)
 }
 
-fn tally(edit amounts: List<Int>, frame: Frame, shift: Point, sign: Int) {
+fn tally(edit amounts: List<Int>, snapshot: Snapshot, shift: Point, sign: Int) {
   proved require amounts.size == max_diameter * max_diameter
-  proved require every lit, _ in frame { is_in_grid(lit.plus(shift)) }
+  proved require every lit, _ in snapshot { is_in_grid(lit.plus(shift)) }
   claim amounts.size == (old amounts).size
   claim every pixel: Point {
     if is_in_grid(pixel) {
-      amounts[cell(pixel)] == (old amounts)[cell(pixel)] + sign * brightness_on(frame, shift, pixel)
+      amounts[cell(pixel)]
+        == (old amounts)[cell(pixel)] + sign * brightness_on(snapshot, shift, pixel)
     }
   }
 
-  for lit, shown in frame { amounts[cell(lit.plus(shift))] += sign * shown }
+  for lit, shown in snapshot { amounts[cell(lit.plus(shift))] += sign * shown }
 }
 
 pub fn Wear.amount_at(self, pixel: Point) -> Int {

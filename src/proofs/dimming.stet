@@ -61,8 +61,8 @@ pub proof fn dimming_never_adds_wear(
 
 proof fn no_pixel_is_brighter(after: Drawn, before: Drawn, time: TimeOfDay) {
   require is_dimmer(after, before)
-  claim every pixel, shown in after.face.frames[time] {
-    before.face.frames[time].get(pixel) is some(was) and shown <= was
+  claim every pixel, shown in after.face.snapshots[time] {
+    before.face.snapshots[time].get(pixel) is some(was) and shown <= was
   }
 
   same_pixels_are_lit(after, before, time)
@@ -78,14 +78,17 @@ proof fn same_pixels_are_lit(one: Drawn, other: Drawn, time: TimeOfDay) {
   }
 
   claim every pixel: Point {
-    one.face.frames[time].has(pixel) == other.face.frames[time].has(pixel)
+    one.face.snapshots[time].has(pixel) == other.face.snapshots[time].has(pixel)
   }
 }
 
 // Only which pixels are lit goes into a coverage, so no brightness can change what `above` decides.
 proof fn same_coverage(one: Face, other: Face, time: TimeOfDay) {
   require one.screen == other.screen
-  require every pixel: Point { one.frames[time].has(pixel) == other.frames[time].has(pixel) }
+  require every pixel: Point {
+    one.snapshots[time].has(pixel) == other.snapshots[time].has(pixel)
+  }
+
   claim one.coverage(time) == other.coverage(time)
 }
 
@@ -95,7 +98,7 @@ pub proof fn same_patterns_are_rejected(one: Drawn, other: Drawn, pattern: Patte
 
   prove every time in 0..minutes_per_day {
     every pixel: Point {
-      one.face.frames[time].has(pixel) == other.face.frames[time].has(pixel)
+      one.face.snapshots[time].has(pixel) == other.face.snapshots[time].has(pixel)
     }
   } by {
     same_pixels_are_lit(one, other, time)
@@ -107,7 +110,7 @@ pub proof fn undimmed_face_is_plain(dimmed: Drawn, plain: Drawn, shown: Face, ti
   require have_same_shapes(dimmed, plain) and shown.is_undimmed_of(dimmed.face)
   require plain.dims.is_empty() and every element in plain.elements { element.brightness == 100 }
   claim every pixel: Point {
-    shown.frames[time].get(pixel) == plain.face.frames[time].get(pixel)
+    shown.snapshots[time].get(pixel) == plain.face.snapshots[time].get(pixel)
   }
 
   same_pixels_are_lit(dimmed, plain, time)
@@ -120,11 +123,11 @@ pub proof fn order_is_ignored(one: Drawn, other: Drawn, time: TimeOfDay) {
   require one.face.screen == other.face.screen
   require is_permutation(one.elements, other.elements) and is_permutation(one.dims, other.dims)
   claim every pixel: Point {
-    one.face.frames[time].get(pixel) == other.face.frames[time].get(pixel)
+    one.face.snapshots[time].get(pixel) == other.face.snapshots[time].get(pixel)
   }
 
   prove every pixel: Point {
-    one.face.frames[time].has(pixel) == other.face.frames[time].has(pixel)
+    one.face.snapshots[time].has(pixel) == other.face.snapshots[time].has(pixel)
   }
 
   same_coverage(one.face, other.face, time)

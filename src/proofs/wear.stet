@@ -60,15 +60,15 @@ proof fn wear_is_conserved(face: Face, pattern: Pattern, pixels: [Point], elapse
 
   if elapsed > 0 {
     minute = elapsed - 1
-    frame = face.frames[minute % minutes_per_day]
+    snapshot = face.snapshots[minute % minutes_per_day]
     shift = pattern.shifts[minute / pattern.minutes_per_shift % pattern.shifts.size]
     wear_is_conserved(face, pattern, pixels, minute)
-    shift_keeps_total(frame.entry_list(), shift, pixels)
-    prove pixels.sum(pixel => brightness_on(frame, shift, pixel)) == frame.values().sum()
+    shift_keeps_total(snapshot.entry_list(), shift, pixels)
+    prove pixels.sum(pixel => brightness_on(snapshot, shift, pixel)) == snapshot.values().sum()
   }
 }
 
-// This is `brightness_on` for some of a frame's entries.
+// This is `brightness_on` for some of a snapshot's entries.
 spec fn landed(lit: [MapEntry<Point, Brightness>], shift: Point, pixel: Point) -> Int {
   claim result == 0 or any each in lit { lands_on(each.key, shift, pixel) and each.value == result }
   claim result > 0 or every each in lit { not lands_on(each.key, shift, pixel) }

@@ -136,7 +136,7 @@ test "only the lowest dim counts, with `above` or without" {
   dims = "dim to 50% above 10%\ndim to 25% during 00:00-03:00\ndim to 95% during 06:00-07:00"
   var preview = Preview.new("{eight_or_nine}\n{dims}", days: 1)
   expect preview.lit_at(360) == "5.7%"
-  expect preview.app.comparison.face.frames[360].values().all(shown => shown == 5000)
+  expect preview.app.comparison.face.snapshots[360].values().all(shown => shown == 5000)
   shown = preview.press("e")
   expect peak_of(shown, "still") == "945" and shown.contains("Worst 03:00, 10.0%")
 }
